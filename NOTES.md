@@ -1,0 +1,19 @@
+# Notes
+
+## Open questions
+SPEC.md leaves these open. Each has the answer that the program gives today.
+- **Is three positions apart enough?** It's enough to repair one wrong character, but two wrong
+  ones, such as a swapped pair, could then be "repaired" into somebody else's code. So codes are at
+  least four positions apart, at the price of one more character.
+- **Who may call?** There's no sign-in, so anyone who can reach the port may issue and resolve
+  codes. All applications share one set of request keys.
+- **Do codes expire?** No. A code is kept for good, and is never given to another key.
+
+## Rules that must always hold
+1. Any two issued codes differ in at least three positions.
+2. A code with one wrong character always resolves to its original.
+3. A misread code doesn't reach somebody else's order: with two wrong characters, the server admits
+   that it can't tell. It never answers with a code that it didn't issue.
+4. The same request key gets the same code, even after a restart, and no other key gets that code.
+5. A code is saved before any reply that names it leaves.
+6. A code uses only the unambiguous alphabet, and spells no word on the list of rude words.
