@@ -1,0 +1,58 @@
+// What a code is. It has six free characters, and then three check characters that are worked out
+// from those. The checks keep all possible codes apart, so a new one needn't be compared with the
+// ones that have been issued.
+import arrays
+
+// There are no vowels, and no two characters that look alike or whose English names rhyme. Saved
+// codes are checked as they're loaded, so neither this nor the checks can be changed.
+pub const alphabet = "23456789FHKLMRWXY"
+
+// The alphabet's size. The checks only work because it's prime.
+const base = 17
+
+pub const length = 9
+
+// How many codes there are.
+pub const count = base * base * base * base * base * base
+
+pub type Characters = [u8; length]
+pub type Code = Characters where is_code(it)
+pub type Number = Int where 0 <= it < count
+
+// A character's place in the alphabet.
+type Digit = Int where 0 <= it < base
+
+fn digit_of(character: u8) -> Digit {
+  require alphabet.has(character)
+
+  Digit(alphabet.find(character) else panic("the character is in the alphabet"))
+}
+
+// The weights are the powers 0, 1 and 2 of each position, much as in a Reed-Solomon code.
+fn check_digits(free: [Digit; 6]) -> [Digit; 3] {
+  [a, b, c, d, e, f] = free
+  [
+    (a + b + c + d + e + f) % base,
+    (a + 2 * b + 3 * c + 4 * d + 5 * e + 6 * f) % base,
+    (a + 4 * b + 9 * c + 16 * d + 25 * e + 36 * f) % base,
+  ]
+}
+
+fn is_code(characters: Characters) -> Bool {
+  if not characters.all(character => alphabet.has(character)) { return false }
+  [a, b, c, d, e, f, x, y, z] = arrays.map(characters, character => digit_of(character))
+  check_digits([a, b, c, d, e, f]) == [x, y, z]
+}
+
+// Returns the code whose free characters are this number, in base 17.
+pub fn from_number(number: Number) -> Code {
+  var free: [Digit; 6] = [0; 6], rest: Int = number
+  for position in reverse 0..6 {
+    free[position] = rest % base
+    rest /= base
+  }
+
+  [a, b, c, d, e, f] = free
+  [x, y, z] = check_digits(free)
+  Code(arrays.map([a, b, c, d, e, f, x, y, z], digit => alphabet[digit]))
+}

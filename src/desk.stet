@@ -1,0 +1,31 @@
+// Carries out requests, against the saved codes.
+import error
+import server/rules
+import ./protocol { Reply, Request }
+import ./state { database, Full, RequestKey }
+
+pub fn answer(request: Request) -> Reply {
+  match request.verb {
+    :issue => {
+      text = request.subject.utf8() else return :bad_key
+      issue(RequestKey.of(text) else return :bad_key)
+    }
+  }
+}
+
+fn issue(key: RequestKey) -> Reply {
+  // A repeat needn't wait for the disk, since this state has only what's already saved.
+  if database.state().code_for(key) is some(code) { return :code(code) }
+
+  saved = database.change(rules.no_caller(), (state, _) => state.issue(key)) catch e {
+    match e {
+      Full(_) => return :full
+      error.Error(failure) => {
+        Log.line("can't save a code: {failure}")
+        return :retry
+      }
+    }
+  }
+
+  :code(saved)
+}

@@ -1,0 +1,64 @@
+// issuer --listen HOST:PORT --data FOLDER
+//
+// A UDP server that issues short codes for reading aloud. README.md describes the protocol.
+import cli
+import error
+import net
+import serving
+import system
+import tasks
+import server/saved_state
+import ./desk
+import ./protocol
+import ./state { database }
+
+data Options is cli.Cli {
+  listen: net.Address,  // where requests are sent, by UDP
+  data: cli.File,       // the folder that holds the issued codes
+}
+
+data Datagram { sender: net.Peer, bytes: List<u8> }
+
+fn next_datagram(socket: net.Socket) -> tasks.Next<Datagram> {
+  var bytes = List<u8>()
+  match Udp.receive(socket, edit bytes, protocol.max_request_size) {
+    :ok(_, sender) => :ok(Datagram { sender, bytes })
+    :refused | :timed_out => :not_yet
+    :canceled => :done
+    :closed | :malformed => fail error.other("the socket failed")
+  }
+}
+
+fn handle_datagram(socket: net.Socket, datagram: Datagram) {
+  request = protocol.parse(datagram.bytes) else return
+  reply = desk.answer(request)
+
+  // A reply that can't be sent is like one that's lost on the way, and the client asks again.
+  _ = Udp.reply(socket, datagram.sender, protocol.encode(reply, request.subject))
+}
+
+// Each datagram has a task of its own, so that many new codes can share one sync of the disk.
+fn handle_datagrams(socket: net.Socket) {
+  tasks.workers(
+    limits: tasks.request_limits,
+    () => next_datagram(socket),
+    datagram => handle_datagram(socket, datagram),
+  )
+}
+
+fn serve(address: net.Address) {
+  _serving = serving.begin()
+  socket = net.listen_udp(address.host, address.port)
+  Console.line("ready")
+  tasks.cancel_when(() => handle_datagrams(socket), () => { _ = Signal.wait_for_term() })
+}
+
+// The exit code is 2 for a bad option, 3 if the data is in use, 4 if it's damaged, and 1 for any
+// other failure.
+fn main() {
+  system.private_file_modes()  // so that this machine's other users can't read the codes
+  options = cli.read<Options>("issuer")
+  with saved_state.Store = database.open_in(options.data.path()) {
+    database.upkeep().run(() => serve(options.listen))
+  }
+}

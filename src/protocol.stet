@@ -1,0 +1,35 @@
+// The requests and replies, each of which is one line in one datagram. README.md lists them.
+import ./codes { Code }
+
+pub const max_request_size = 1_024
+
+pub type Verb = issue
+
+// The subject is the rest of the line, just as it was sent.
+pub data Request { verb: Verb, subject: List<u8> }
+
+pub type Reply =
+  | code(Code)
+  | bad_key
+  | full   // The quota of codes is used up.
+  | retry  // The code may or may not have been saved.
+
+// Returns none for a datagram that isn't a request. That gets no reply, since two servers that
+// answered each other's errors would never stop.
+pub fn parse(datagram: [u8]) -> Request? {
+  line = datagram.strip_suffix("\r\n") else datagram.strip_suffix("\n") else datagram
+  (word, subject) = line.cut(' ')
+  verb: Verb = if word == "ISSUE" { :issue } else { return none }
+  Request { verb, subject: subject else [] }
+}
+
+// A reply ends with its request's subject. Datagrams can come late or twice, and a client would
+// otherwise take one order's code for another's.
+pub fn encode(reply: Reply, subject: [u8]) -> List<u8> {
+  match reply {
+    :code(code) => concat(["CODE ", code, " ", subject, "\n"])
+    :bad_key => concat(["BADKEY ", subject, "\n"])
+    :full => concat(["FULL ", subject, "\n"])
+    :retry => concat(["RETRY ", subject, "\n"])
+  }
+}

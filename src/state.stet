@@ -1,0 +1,53 @@
+// The issued codes, and the rules that every change to them has to follow.
+import clock { random_id }
+import server/saved_state
+import server/store
+import ./codes { Code }
+
+// This is under half of all codes, so a free one is always found in a few draws.
+const max_codes = 10_000_000
+
+const max_key_size = 255
+
+// What an application calls its request. Keys are compared byte for byte.
+pub type RequestKey = Text
+  where 1 <= it.size <= max_key_size and it.bytes.all(byte => byte >= ' ' and byte != 0x7f)
+
+data Indexes { code: store.Index<codes.Characters> }
+
+Indexes is store.Indexes<RequestKey, Code> {
+  fn add_keys(edit self, _key: RequestKey, code: Code) { @code.add_unique(code) }
+}
+
+pub type State { issued: store.Table<RequestKey, Code, store.InMemory, Indexes> = store.Table() }
+
+pub State is store.Tables
+
+pub const database = saved_state.Database<State>.new()
+
+pub State is saved_state.Stored {
+  fn rules(before: State, after: State, edit tx: saved_state.Tx) {
+    are_codes_fixed = after.issued.all_old_rows(before.issued, _ => false)
+    tx.guard_rule("a key's code is never changed or removed", are_codes_fixed)
+  }
+}
+
+pub data Full {}
+
+pub fn State.code_for(self, key: RequestKey) -> Code? { @issued.get(key) }
+
+fn State.is_issued(self, code: Code) -> Bool { @issued.count_by(it => it.code, code) > 0 }
+
+// Returns the key's code, and picks one first if it has none. Codes are drawn at random, so that
+// one doesn't give away the next.
+pub fn State.issue(edit self, key: RequestKey, quota: Int = max_codes) -> Code fails Full {
+  if @code_for(key) is some(code) { return code }
+  if @issued.size() >= quota { fail Full {} }
+  loop {
+    code = codes.from_number(random_id(codes.count))
+    if not @is_issued(code) {
+      @issued.insert(key, code)
+      return code
+    }
+  }
+}

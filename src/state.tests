@@ -1,0 +1,22 @@
+test "a key keeps its code, and another key gets another" {
+  var state = State {}
+  first = state.issue("order-1")
+  expect state.issue("order-2") != first
+  expect state.issue("order-1") == first
+}
+
+test "a code that's taken is drawn again" {
+  var state = State {}
+  Random.bytes.answer_next(List.filled(8, u8(0)))
+  first = state.issue("order-1")
+  Random.bytes.answer_next(List.filled(8, u8(0)))
+  expect state.issue("order-2") != first
+  expect Random.bytes.calls.size == 3
+}
+
+test "at the quota, only new keys are refused" {
+  var state = State {}
+  first = state.issue("order-1", quota: 1)
+  expect state.issue("order-2", quota: 1) fails Full {}
+  expect state.issue("order-1", quota: 1) == first
+}
