@@ -1,6 +1,8 @@
 // What a code is. It has six free characters, and then three check characters that are worked out
 // from those. The checks keep all possible codes apart, so a new one needn't be compared with the
 // ones that have been issued.
+part proofs/codes
+
 import arrays
 
 // There are no vowels, and no two characters that look alike or whose English names rhyme. Saved
@@ -24,6 +26,10 @@ type Digit = Int where 0 <= it < base
 
 fn digit_of(character: u8) -> Digit {
   require alphabet.has(character)
+  claim alphabet[result] == character
+  claim every digit in 0..base {
+    if alphabet[digit] == character { result == digit }
+  }
 
   Digit(alphabet.find(character) else panic("the character is in the alphabet"))
 }
@@ -46,6 +52,8 @@ fn is_code(characters: Characters) -> Bool {
 
 // Returns the code whose free characters are this number, in base 17.
 pub fn from_number(number: Number) -> Code {
+  claim never panics
+
   var free: [Digit; 6] = [0; 6], rest: Int = number
   for position in reverse 0..6 {
     free[position] = rest % base
@@ -55,4 +63,16 @@ pub fn from_number(number: Number) -> Code {
   [a, b, c, d, e, f] = free
   [x, y, z] = check_digits(free)
   Code(arrays.map([a, b, c, d, e, f, x, y, z], digit => alphabet[digit]))
+}
+
+// The number of positions in which the two differ.
+pub spec fn distance(first: Characters, second: Characters) -> Int {
+  range_list(0, length).count(position => first[position] != second[position])
+}
+
+pub proof fn codes_are_apart(first: Code, second: Code) {
+  // **Distance.** Any two codes differ in at least four positions.
+  claim first == second or distance(first, second) >= 4
+
+  if distance(first, second) <= 3 { three_changes_break_a_check(differences(first, second)) }
 }

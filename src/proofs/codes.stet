@@ -1,0 +1,34 @@
+// Why codes are far apart. The checks are linear, so the differences between two codes' digits pass
+// them too, and no one, two or three differences can.
+part of codes
+
+spec fn difference(first: Code, second: Code, position: Int) -> Int {
+  require 0 <= position < length
+  claim -base < result < base
+  claim (result == 0) == (first[position] == second[position])
+
+  digit_of(first[position]) - digit_of(second[position])
+}
+
+spec fn differences(first: Code, second: Code) -> [Int; length] {
+  [
+    difference(first, second, 0),
+    difference(first, second, 1),
+    difference(first, second, 2),
+    difference(first, second, 3),
+    difference(first, second, 4),
+    difference(first, second, 5),
+    difference(first, second, 6),
+    difference(first, second, 7),
+    difference(first, second, 8),
+  ]
+}
+
+proof fn three_changes_break_a_check(d: [Int; length]) {
+  require every i in 0..length { -base < d[i] < base }
+  require (d[0] + d[1] + d[2] + d[3] + d[4] + d[5] - d[6]) % base == 0
+  require (d[0] + 2 * d[1] + 3 * d[2] + 4 * d[3] + 5 * d[4] + 6 * d[5] - d[7]) % base == 0
+  require (d[0] + 4 * d[1] + 9 * d[2] + 16 * d[3] + 25 * d[4] + 36 * d[5] - d[8]) % base == 0
+  require range_list(0, length).count(i => d[i] != 0) <= 3
+  claim every i in 0..length { d[i] == 0 }
+}
