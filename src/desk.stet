@@ -10,6 +10,7 @@ pub fn answer(request: Request) -> Reply {
       text = request.subject.utf8() else return :bad_key
       issue(RequestKey.of(text) else return :bad_key)
     }
+    :resolve => :resolved(database.state().resolve(request.subject))
   }
 }
 

@@ -63,3 +63,28 @@ test "a datagram that isn't a request gets no reply" {
     expect issue("a").size == 9
   })
 }
+
+test "a typed code resolves if at most one character is wrong" {
+  with_server(() => {
+    code = issue("a")
+    power_loss()
+    start([])
+
+    lower = code.lower_ascii()
+    one_wrong = "O{code[1..]}"
+    two_wrong = "OO{code[2..]}"
+    expect send("RESOLVE {code}\n") == "EXACT {code} {code}\n"
+    expect send("RESOLVE {lower}\n") == "EXACT {code} {lower}\n"
+    expect send("RESOLVE {one_wrong}\n") == "REPAIRED {code} {one_wrong}\n"
+    expect send("RESOLVE {two_wrong}\n") == "UNKNOWN {two_wrong}\n"
+  })
+}
+
+test "a code that was never issued is unknown, even if its checks are right" {
+  with_server(() => {
+    _ = issue("a")
+    for typed in ["222223384", "222223385", "", "x".repeat(1_015)] {
+      expect send("RESOLVE {typed}\n") == "UNKNOWN {typed}\n"
+    }
+  })
+}

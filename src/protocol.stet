@@ -1,15 +1,17 @@
 // The requests and replies, each of which is one line in one datagram. README.md lists them.
 import ./codes { Code }
+import ./state { Resolution }
 
 pub const max_request_size = 1_024
 
-pub type Verb = issue
+pub type Verb = issue | resolve
 
 // The subject is the rest of the line, just as it was sent.
 pub data Request { verb: Verb, subject: List<u8> }
 
 pub type Reply =
   | code(Code)
+  | resolved(Resolution)
   | bad_key
   | full   // The quota of codes is used up.
   | retry  // The code may or may not have been saved.
@@ -19,7 +21,12 @@ pub type Reply =
 pub fn parse(datagram: [u8]) -> Request? {
   line = datagram.strip_suffix("\r\n") else datagram.strip_suffix("\n") else datagram
   (word, subject) = line.cut(' ')
-  verb: Verb = if word == "ISSUE" { :issue } else { return none }
+  verb: Verb = match word {
+    "ISSUE" => :issue
+    "RESOLVE" => :resolve
+    else => return none
+  }
+
   Request { verb, subject: subject else [] }
 }
 
@@ -28,6 +35,9 @@ pub fn parse(datagram: [u8]) -> Request? {
 pub fn encode(reply: Reply, subject: [u8]) -> List<u8> {
   match reply {
     :code(code) => concat(["CODE ", code, " ", subject, "\n"])
+    :resolved(:exact(code)) => concat(["EXACT ", code, " ", subject, "\n"])
+    :resolved(:repaired(code)) => concat(["REPAIRED ", code, " ", subject, "\n"])
+    :resolved(:unknown) => concat(["UNKNOWN ", subject, "\n"])
     :bad_key => concat(["BADKEY ", subject, "\n"])
     :full => concat(["FULL ", subject, "\n"])
     :retry => concat(["RETRY ", subject, "\n"])

@@ -3,6 +3,7 @@ import clock { random_id }
 import server/saved_state
 import server/store
 import ./codes { Code }
+import ./typos
 
 // This is under half of all codes, so a free one is always found in a few draws.
 const max_codes = 10_000_000
@@ -50,4 +51,14 @@ pub fn State.issue(edit self, key: RequestKey, quota: Int = max_codes) -> Code f
       return code
     }
   }
+}
+
+pub type Resolution = exact(Code) | repaired(Code) | unknown
+
+// Finds the issued code that somebody meant.
+pub fn State.resolve(self, typed: [u8]) -> Resolution {
+  characters = typos.read(typed) else return :unknown
+  code = typos.nearest_code(characters) else return :unknown
+  if not @is_issued(code) { return :unknown }
+  if code == characters { :exact(code) } else { :repaired(code) }
 }

@@ -1,0 +1,44 @@
+type Position = Int where 0 <= it < 9
+
+fn meant_by(typed: [u8]) -> Code? { nearest_code(try read(typed)) }
+
+const sample = codes.from_number(1_234_567)
+
+test "any byte in any position is repaired" {
+  for position in 0..9 {
+    for byte in 0..256 {
+      var typed = sample
+      typed[position] = u8(byte)
+      expect meant_by(typed) == sample
+    }
+  }
+}
+
+test "any character in any code is repaired" (
+  number: codes.Number,
+  position: Position,
+  wrong: Char,
+) {
+  code = codes.from_number(number)
+  expect meant_by(concat([code[..position], "{wrong}", code[position + 1..]])) == code
+}
+
+test "a swapped pair is no code at all" (number: codes.Number, first: Position, second: Position) {
+  code = codes.from_number(number)
+  var typed = copy code
+  typed.swap(first, second)
+  expect typed == code or meant_by(typed) is none
+}
+
+test "case is ignored, and so are spaces and hyphens between the characters" {
+  code = codes.from_number(codes.count - 1)
+  for typed in ["yyyyyylrl", "YYY-YYY-LRL", " yyy yyy lrl ", "YYY-YéY-LRL", "YYY-YYLRL"] {
+    expect meant_by(typed) == code
+  }
+}
+
+test "a missing or an extra character isn't guessed at" {
+  for typed in ["", "YYYYYYLR", "YYYYYYLRLL", "YYY-YYY-LR", "-".repeat(1_000)] {
+    expect read(typed) is none
+  }
+}
