@@ -3,9 +3,10 @@ import clock { random_id }
 import server/saved_state
 import server/store
 import ./codes { Code }
+import ./rude { is_rude }
 import ./typos
 
-// This is under half of all codes, so a free one is always found in a few draws.
+// This is about half of the codes that aren't rude, so a free one is found in a few draws.
 const max_codes = 10_000_000
 
 const max_key_size = 255
@@ -30,6 +31,9 @@ pub State is saved_state.Stored {
   fn rules(before: State, after: State, edit tx: saved_state.Tx) {
     are_codes_fixed = after.issued.all_old_rows(before.issued, _ => false)
     tx.guard_rule("a key's code is never changed or removed", are_codes_fixed)
+
+    are_polite = after.issued.all_new_values(before.issued, code => code, code => not is_rude(code))
+    tx.guard_rule("no new code is rude", are_polite)
   }
 }
 
@@ -46,7 +50,7 @@ pub fn State.issue(edit self, key: RequestKey, quota: Int = max_codes) -> Code f
   if @issued.size() >= quota { fail Full {} }
   loop {
     code = codes.from_number(random_id(codes.count))
-    if not @is_issued(code) {
+    if not @is_issued(code) and not is_rude(code) {
       @issued.insert(key, code)
       return code
     }

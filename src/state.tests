@@ -20,3 +20,11 @@ test "at the quota, only new keys are refused" {
   expect state.issue("order-2", quota: 1) fails Full {}
   expect state.issue("order-1", quota: 1) == first
 }
+
+test "no issued code spells a rude word" {
+  var state = State {}
+  for order in 0..2_000 {
+    code = state.issue("order-{order}")
+    for word in ["FK", "KKK", "455", "53X", "W7F"] { expect not code.contains(word) }
+  }
+}
