@@ -12,6 +12,9 @@ import ./desk
 import ./protocol
 import ./state { database }
 
+// How long a shutdown waits for the requests that have begun.
+const shutdown_timeout = 4s
+
 data Options is cli.Cli {
   listen: net.Address,  // where requests are sent, by UDP
   data: cli.File,       // the folder that holds the issued codes
@@ -19,9 +22,14 @@ data Options is cli.Cli {
 
 data Datagram { sender: net.Peer, bytes: List<u8> }
 
+// A shutdown ends this wait at once, and leaves the requests that have begun to finish.
 fn next_datagram(socket: net.Socket) -> tasks.Next<Datagram> {
   var bytes = List<u8>()
-  match Udp.receive(socket, edit bytes, protocol.max_request_size) {
+  received = tasks.cancel_when(
+    () => Udp.receive(socket, edit bytes, protocol.max_request_size),
+    () => { _ = Signal.wait_for_term() },
+  )
+  match received {
     :ok(_, sender) => :ok(Datagram { sender, bytes })
     :refused | :timed_out => :not_yet
     :canceled => :done
@@ -50,7 +58,13 @@ fn serve(address: net.Address) {
   _serving = serving.begin()
   socket = net.listen_udp(address.host, address.port)
   Console.line("ready")
-  tasks.cancel_when(() => handle_datagrams(socket), () => { _ = Signal.wait_for_term() })
+  tasks.cancel_when(
+    () => handle_datagrams(socket),
+    () => {
+      _ = Signal.wait_for_term()
+      _ = tasks.sleep(shutdown_timeout)
+    },
+  )
 }
 
 // The exit code is 2 for a bad option, 3 if the data is in use, 4 if it's damaged, and 1 for any

@@ -1,5 +1,8 @@
 // These tests run the real main on a simulated network, disk and clock.
-import server/scenarios { power_loss, start, udp_connect_to, write_bytes }
+import tasks
+import server/scenarios {
+  checkpoint, power_loss, send_sigterm, set_disk_fault, start, udp_connect_to, wait, write_bytes,
+}
 
 with scenarios
 
@@ -86,5 +89,85 @@ test "a code that was never issued is unknown, even if its checks are right" {
     for typed in ["222223384", "222223385", "", "x".repeat(1_015)] {
       expect send("RESOLVE {typed}\n") == "UNKNOWN {typed}\n"
     }
+  })
+}
+
+// ## Races and failures
+
+test "clients that send one key at once get one code, and other keys get others" {
+  with_server(() => {
+    keys = ["a", "a", "b", "a"]
+    issued = simulate(only: [], () => tasks.map_index(4, i => issue(keys[i], client: "app-{i}")))
+    expect issued[0] == issued[1] and issued[0] == issued[3] and issued[0] != issued[2]
+  })
+}
+
+// This runs many times, with a crash, a power loss, a full disk or a failed sync at each step.
+test "whatever fails, a code that was sent is kept" {
+  with_server(() => {
+    earlier = issue("earlier")
+    keys = ["a", "a", "b"]
+    replies = simulate(() => tasks.map_index(3, i => send("ISSUE {keys[i]}", client: "app-{i}")))
+
+    later = issue("later")
+    power_loss()
+    start([])
+    expect issue("earlier") == earlier and issue("later") == later
+    for i, key in keys {
+      expect ["CODE {issue(key)} {key}\n", "RETRY {key}\n", ""].has(replies[i])
+    }
+  })
+}
+
+test "neither a request nor its repeat is answered before the code is on disk" {
+  with_server(() => {
+    set_disk_fault(:slow(2s))
+    udp_connect_to("app", 8090)
+    for _ in 0..2 {
+      expect write_bytes("app", "ISSUE a", 500ms).bytes().is_empty()
+    }
+
+    expect code_in(send(""), "a") is not none
+  })
+}
+
+test "while the disk is full, new keys are told to retry, and the rest works" {
+  with_server(() => {
+    code = issue("a")
+    set_disk_fault(:full)
+    expect send("ISSUE b") == "RETRY b\n"
+    expect issue("a") == code
+    expect send("RESOLVE {code}") == "EXACT {code} {code}\n"
+
+    set_disk_fault(:ok)
+    expect issue("b") != code
+  })
+}
+
+test "a shutdown answers a request that's being saved" {
+  with_server(() => {
+    since = checkpoint()
+    set_disk_fault(:slow(1s))
+    (code, _) = tasks.all(
+      () => issue("a"),
+      () => {
+        wait(100ms)
+        send_sigterm()
+      },
+    )
+    expect since.exit_codes() == [0]
+
+    set_disk_fault(:ok)
+    start([])
+    expect issue("a") == code
+  })
+}
+
+test "an idle server shuts down at once" {
+  with_server(() => {
+    _ = issue("a")
+    since = checkpoint()
+    send_sigterm()
+    expect since.exit_codes() == [0] and checkpoint().at - since.at < 1_000
   })
 }
