@@ -76,3 +76,11 @@ pub proof fn codes_are_apart(first: Code, second: Code) {
 
   if distance(first, second) <= 3 { three_changes_break_a_check(differences(first, second)) }
 }
+
+// What's one position from a code is at least three from every other.
+pub proof fn only_one_is_near(typed: Characters, near: Code, other: Code) {
+  claim if distance(near, typed) <= 1 and distance(other, typed) <= 2 { near == other }
+
+  codes_are_apart(near, other)
+  triangle_inequality(near, typed, other)
+}

@@ -41,7 +41,11 @@ pub data Full {}
 
 pub fn State.code_for(self, key: RequestKey) -> Code? { @issued.get(key) }
 
-fn State.is_issued(self, code: Code) -> Bool { @issued.count_by(it => it.code, code) > 0 }
+fn State.is_issued(self, code: Code) -> Bool {
+  claim result == any key: RequestKey { @issued.row(key) == code }
+
+  @issued.find(it => it.code, code) is not none
+}
 
 // Returns the key's code, and picks one first if it has none. Codes are drawn at random, so that
 // one doesn't give away the next.
@@ -59,8 +63,30 @@ pub fn State.issue(edit self, key: RequestKey, quota: Int = max_codes) -> Code f
 
 pub type Resolution = exact(Code) | repaired(Code) | unknown
 
+spec fn Resolution.code(self) -> Code? {
+  match self {
+    :exact(code) | :repaired(code) => code
+    :unknown => none
+  }
+}
+
 // Finds the issued code that somebody meant.
 pub fn State.resolve(self, typed: [u8]) -> Resolution {
+  // **Repair.** An issued code with at most one wrong character resolves to its original.
+  claim every key: RequestKey {
+    if @issued.row(key) is some(code) and typos.is_within(typed, 1, code) { result.code() == code }
+  }
+
+  // **Nobody else's order.** With two wrong characters, it never resolves to another code.
+  claim every meant: Code {
+    if typos.is_within(typed, 2, meant) { result is :unknown or result.code() == meant }
+  }
+
+  // Whatever was typed, the answer is never a code that wasn't issued.
+  claim if result.code() is some(code) {
+    any key: RequestKey { @issued.row(key) == code }
+  }
+
   characters = typos.read(typed) else return :unknown
   code = typos.nearest_code(characters) else return :unknown
   if not @is_issued(code) { return :unknown }

@@ -32,3 +32,7 @@ proof fn three_changes_break_a_check(d: [Int; length]) {
   require range_list(0, length).count(i => d[i] != 0) <= 3
   claim every i in 0..length { d[i] == 0 }
 }
+
+proof fn triangle_inequality(first: Characters, between: Characters, second: Characters) {
+  claim distance(first, second) <= distance(first, between) + distance(second, between)
+}
