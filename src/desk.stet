@@ -1,8 +1,10 @@
 // Carries out requests, against the saved codes.
 import error
 import server/rules
+import server/saved_state
+import ./codes { Code }
 import ./protocol { Reply, Request }
-import ./state { database, Full, RequestKey }
+import ./state { database, Full, RequestKey, State }
 
 pub fn answer(request: Request) -> Reply {
   match request.verb {
@@ -15,6 +17,12 @@ pub fn answer(request: Request) -> Reply {
 }
 
 fn issue(key: RequestKey) -> Reply {
+  // **Saved first.** The code comes from the saved state, or from a change that has been saved.
+  claim if result is :code(code) {
+    (any saved_state.Database<State>.state(_) returned on_disk { on_disk.code_for(key) == code })
+      or (any saved_state.Database<State>.change<Code>(_, _, _) returned kept { kept == code })
+  }
+
   // A repeat needn't wait for the disk, since this state has only what's already saved.
   if database.state().code_for(key) is some(code) { return :code(code) }
 

@@ -1,6 +1,8 @@
 // issuer --listen HOST:PORT --data FOLDER
 //
 // A UDP server that issues short codes for reading aloud. README.md describes the protocol.
+must only panic explicitly
+
 import cli
 import error
 import net

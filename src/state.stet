@@ -30,10 +30,12 @@ pub const database = saved_state.Database<State>.new()
 pub State is saved_state.Stored {
   fn rules(before: State, after: State, edit tx: saved_state.Tx) {
     are_codes_fixed = after.issued.all_old_rows(before.issued, _ => false)
-    tx.guard_rule("a key's code is never changed or removed", are_codes_fixed)
+    kept_fixed = tx.keeps_rule("a key's code is never changed or removed", are_codes_fixed)
+    proved require kept_fixed
 
     are_polite = after.issued.all_new_values(before.issued, code => code, code => not is_rude(code))
-    tx.guard_rule("no new code is rude", are_polite)
+    kept_polite = tx.keeps_rule("no new code is rude", are_polite)
+    proved require kept_polite
   }
 }
 
@@ -50,6 +52,21 @@ fn State.is_issued(self, code: Code) -> Bool {
 // Returns the key's code, and picks one first if it has none. Codes are drawn at random, so that
 // one doesn't give away the next.
 pub fn State.issue(edit self, key: RequestKey, quota: Int = max_codes) -> Code fails Full {
+  spec earlier = (old self).issued.row(key)
+
+  // **Same key, same code.** Only a new key can be refused, and only at the quota.
+  claim fails == (earlier is none and (old self).issued.size() >= quota)
+  claim if succeeds {
+    @issued.row(key) == result and (earlier is none or earlier == result)
+  }
+
+  claim @issued.differs_only_at(old @issued, key)
+
+  // A new code isn't rude, and belongs to nobody else.
+  claim if succeeds and earlier is none {
+    not is_rude(result) and every other: RequestKey { (old self).issued.row(other) != result }
+  }
+
   if @code_for(key) is some(code) { return code }
   if @issued.size() >= quota { fail Full {} }
   loop {

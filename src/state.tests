@@ -28,3 +28,23 @@ test "no issued code spells a rude word" {
     for word in ["FK", "KKK", "455", "53X", "W7F"] { expect not code.contains(word) }
   }
 }
+
+fn breaks_a_rule(before: State, after: State) -> Bool {
+  var tx = saved_state.fake_tx("", Moment.epoch())
+  saved_state.run_rules(before, after, edit tx)
+  tx.broken_rule is not none
+}
+
+fn holding(code: Code) -> State {
+  var state = State {}
+  state.issued.put("a", code)
+  state
+}
+
+test "the rules refuse a code that's changed, removed or rude" {
+  polite = codes.from_number(1)
+  expect not breaks_a_rule(State {}, holding(polite))
+  expect breaks_a_rule(holding(polite), holding(codes.from_number(2)))
+  expect breaks_a_rule(holding(polite), State {})
+  expect breaks_a_rule(State {}, holding(codes.from_number(8 * 17 + 10)))  // It has "FK".
+}
