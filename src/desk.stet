@@ -4,6 +4,7 @@ import server/rules
 import server/saved_state
 import ./codes { Code }
 import ./protocol { Reply, Request }
+import ./saves { Saves }
 import ./state { database, Full, RequestKey, State }
 
 pub fn answer(request: Request) -> Reply {
@@ -26,11 +27,12 @@ fn issue(key: RequestKey) -> Reply {
   // A repeat needn't wait for the disk, since this state has only what's already saved.
   if database.state().code_for(key) is some(code) { return :code(code) }
 
+  _place = Saves.begin() else return :retry
   saved = database.change(rules.no_caller(), (state, _) => state.issue(key)) catch e {
     match e {
       Full(_) => return :full
       error.Error(failure) => {
-        Log.line("can't save a code: {failure}")
+        if Saves.should_log_failure(Clock.monotonic()) { Log.line("can't save a code: {failure}") }
         return :retry
       }
     }

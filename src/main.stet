@@ -12,6 +12,7 @@ import tasks
 import server/saved_state
 import ./desk
 import ./protocol
+import ./saves { Saves }
 import ./state { database }
 
 // How long a shutdown waits for the requests that have begun.
@@ -50,6 +51,7 @@ fn handle_datagram(socket: net.Socket, datagram: Datagram) {
 // Each datagram has a task of its own, so that many new codes can share one sync of the disk.
 fn handle_datagrams(socket: net.Socket) {
   tasks.workers(
+    max_tasks: 2 * saves.max_waiting,
     limits: tasks.request_limits,
     () => next_datagram(socket),
     datagram => handle_datagram(socket, datagram),
@@ -74,7 +76,7 @@ fn serve(address: net.Address) {
 fn main() {
   system.private_file_modes()  // so that this machine's other users can't read the codes
   options = cli.read<Options>("issuer")
-  with saved_state.Store = database.open_in(options.data.path()) {
+  with saved_state.Store = database.open_in(options.data.path()), Saves = saves.Tally() {
     database.upkeep().run(() => serve(options.listen))
   }
 }

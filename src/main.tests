@@ -144,6 +144,40 @@ test "while the disk is full, new keys are told to retry, and the rest works" {
   })
 }
 
+test "a run of failed saves is logged once in ten seconds" {
+  with_server(() => {
+    since = checkpoint()
+    set_disk_fault(:full)
+    for _ in 0..5 { expect send("ISSUE a") == "RETRY a\n" }
+    expect since.log_lines().count(line => line.contains("can't save a code")) == 1
+
+    wait(10s)
+    expect send("ISSUE a") == "RETRY a\n"
+    expect since.log_lines().count(line => line.contains("can't save a code")) == 2
+  })
+}
+
+test "codes still resolve while new ones pile up behind a stalled disk" {
+  with_server(() => {
+    code = issue("a")
+    set_disk_fault(:slow(20s))
+
+    // That's 1,200 requests, which is more than the server has tasks for.
+    _ = tasks.map_index(300, i => {
+      udp_connect_to("app-{i}", 8090)
+      for order in 0..4 { _ = write_bytes("app-{i}", "ISSUE {i}-{order}", 200ms) }
+    })
+
+    expect send("RESOLVE {code}") == "EXACT {code} {code}\n"
+    expect issue("a") == code
+    expect send("ISSUE b") == "RETRY b\n"
+
+    set_disk_fault(:ok)
+    wait(1m)
+    expect issue("b") != code
+  })
+}
+
 test "a shutdown answers a request that's being saved" {
   with_server(() => {
     since = checkpoint()
