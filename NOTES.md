@@ -17,3 +17,12 @@ SPEC.md leaves these open. Each has the answer that the program gives today.
 4. The same request key gets the same code, even after a restart, and no other key gets that code.
 5. A code is saved before any reply that names it leaves.
 6. A code uses only the unambiguous alphabet, and spells no word on the list of rude words.
+
+## Other rules
+- New codes are drawn at random, so one doesn't give away the next. They're too short to be secrets.
+- A word that's added to the rude list applies to new codes only.
+- The list has English words only, and also a few numbers, such as 69 and 88.
+- Letters that look like digits aren't read as those digits. An S for a 5 is one wrong character.
+- At most 500 new codes wait for the disk at once, and more get `RETRY`. Other requests go on.
+- Failed saves are logged at most once in ten seconds.
+- SIGTERM gives the requests in progress four seconds to finish.

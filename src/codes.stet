@@ -5,8 +5,9 @@ part proofs/codes
 
 import arrays
 
-// There are no vowels, and no two characters that look alike or whose English names rhyme. Saved
-// codes are checked as they're loaded, so neither this nor the checks can be changed.
+// This leaves out the vowels, the look-alikes (0 O Q, 1 I, Z for 2, S for 5, G for 6, B for 8), and
+// the letters that sound like another character (C D P T V like 3, J like K, N like M). Saved codes
+// have to stay valid, so neither this nor the checks can be changed.
 pub const alphabet = "23456789FHKLMRWXY"
 
 // The alphabet's size. The checks only work because it's prime.
