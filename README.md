@@ -45,8 +45,8 @@ The proofs take the store's word for its tables, and for when a change is on dis
 - Any two codes differ in at least four positions.
 - An issued code with one wrong ASCII character resolves to its original. With two, it never
   resolves to another code. Whatever is typed, the answer is never a code that wasn't issued.
-- No change alters or removes a key's code. Issuing returns a key's code if it has one. A new key
-  gets a code that no other key has and that the rude-word check passes, unless the quota is used up.
+- No change alters or removes a key's code. Issuing returns a key's code if it has one. A new key's
+  code is one that no other key has, and that the rude-word check passes.
 - The code in an answer to `ISSUE` comes from the saved state, or from a change that has been saved.
 
 ## What's only tested

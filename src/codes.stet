@@ -3,8 +3,6 @@
 // ones that have been issued.
 part proofs/codes
 
-import arrays
-
 // This leaves out the vowels, the look-alikes (0 O Q, 1 I, Z for 2, S for 5, G for 6, B for 8), and
 // the letters that sound like another character (C D P T V like 3, J like K, N like M). Saved codes
 // have to stay valid, so neither this nor the checks can be changed.
@@ -47,8 +45,9 @@ fn check_digits(free: [Digit; 6]) -> [Digit; 3] {
 
 fn is_code(characters: Characters) -> Bool {
   if not characters.all(character => alphabet.has(character)) { return false }
-  [a, b, c, d, e, f, x, y, z] = arrays.map(characters, character => digit_of(character))
-  check_digits([a, b, c, d, e, f]) == [x, y, z]
+  [a, b, c, d, e, f, x, y, z] = characters
+  free = [digit_of(a), digit_of(b), digit_of(c), digit_of(d), digit_of(e), digit_of(f)]
+  check_digits(free) == [digit_of(x), digit_of(y), digit_of(z)]
 }
 
 // Returns the code whose free characters are this number, in base 17.
@@ -61,9 +60,11 @@ pub fn from_number(number: Number) -> Code {
     rest /= base
   }
 
-  [a, b, c, d, e, f] = free
-  [x, y, z] = check_digits(free)
-  Code(arrays.map([a, b, c, d, e, f, x, y, z], digit => alphabet[digit]))
+  var characters: Characters = [0; length]
+  for position, digit in free { characters[position] = alphabet[digit] }
+  for position, digit in check_digits(free) { characters[6 + position] = alphabet[digit] }
+
+  Code(characters)
 }
 
 // The number of positions in which the two differ.

@@ -1,7 +1,5 @@
 // The words that no new code may spell. The list can be changed freely, since a code that has been
 // issued stays valid.
-import arrays
-import ./codes { Characters }
 
 // The alphabet has no vowels, so this only has the words that digits and abbreviations can spell.
 const words: List<Text> = [
@@ -22,7 +20,7 @@ table as_letter(character: u8) -> u8 {
   else       => character
 }
 
-pub fn is_rude(code: Characters) -> Bool {
-  letters = arrays.map(code, character => as_letter(character))
+pub fn is_rude(code: [u8]) -> Bool {
+  letters = code.map(character => as_letter(character))
   words.any(word => code.contains(word) or letters.contains(word))
 }

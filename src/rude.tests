@@ -1,13 +1,13 @@
-fn is_rude_text(text: Str) -> Bool { is_rude(arrays.filled_by(position => text[position])) }
+import ./codes
 
 test "a word is found anywhere in a code, in letters or in digits" {
   for text in ["KKK222222", "222222KKK", "22253X222", "2F4R72222", "2222F4922", "222269222"] {
-    expect is_rude_text(text)
+    expect is_rude(text)
   }
 }
 
 test "part of a word isn't rude" {
-  for text in ["222222222", "KK2K22222", "X22222253", "626292222"] { expect not is_rude_text(text) }
+  for text in ["222222222", "KK2K22222", "X22222253", "626292222"] { expect not is_rude(text) }
 }
 
 test "the alphabet can spell every word on the list" {

@@ -1,5 +1,4 @@
 // Finds the code that a person meant by what they typed.
-import arrays
 import ./codes { alphabet, Characters, Code, distance, length }
 
 // Returns the nine characters that were typed, in upper case, or none if there are more or fewer.
@@ -13,7 +12,11 @@ pub fn read(typed: [u8]) -> Characters? {
   // Among just nine characters, a space or a hyphen is a typo, and has to keep its place.
   if characters.size != length { characters.retain(character => character is not ' ' | '-') }
   if characters.size != length { return none }
-  arrays.filled_by(position => characters[position].upper_ascii())
+
+  var upper: Characters = [0; length]
+  for position, character in characters { upper[position] = character.upper_ascii() }
+
+  upper
 }
 
 // A letter such as "é" takes several bytes, but is only one wrong character.
