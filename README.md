@@ -17,7 +17,8 @@ It prints `ready` once it's listening. Then, in bash:
 
 There's no sign-in, so listen only where your own applications can reach it. The data folder is the
 only record of the codes. Back it up, and after the first run set `DATA_THERE=1`, so that the server
-won't start without it. A million codes with 36-byte keys take about 60 MB of memory.
+won't start without it. A million codes with 36-byte keys take about 60 MB of memory, and
+add about two seconds to each start.
 
 ## The protocol
 A request is one line in one datagram of up to 1,024 bytes, and a final LF or CR LF is optional.
