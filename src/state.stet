@@ -4,7 +4,7 @@ import server/saved_state
 import server/store
 import ./codes { Code }
 import ./rude { is_rude }
-import ./typos
+import ./typos { is_typed_with }
 
 // This is about half of the codes that aren't rude, so a free one is found in a few draws.
 const max_codes = 10_000_000
@@ -43,8 +43,12 @@ pub data Full {}
 
 pub fn State.code_for(self, key: RequestKey) -> Code? { @issued.get(key) }
 
+pub spec fn State.has_issued(self, code: Code) -> Bool {
+  any key: RequestKey { @issued.row(key) == code }
+}
+
 fn State.is_issued(self, code: Code) -> Bool {
-  claim result == any key: RequestKey { @issued.row(key) == code }
+  claim result == @has_issued(code)
 
   @issued.find(it => it.code, code) is not none
 }
@@ -80,28 +84,26 @@ pub fn State.issue(edit self, key: RequestKey, quota: Int = max_codes) -> Code f
 
 pub type Resolution = exact(Code) | repaired(Code) | unknown
 
-spec fn Resolution.code(self) -> Code? {
-  match self {
-    :exact(code) | :repaired(code) => code
-    :unknown => none
-  }
-}
-
 // Finds the issued code that somebody meant.
 pub fn State.resolve(self, typed: [u8]) -> Resolution {
   // **Repair.** An issued code with at most one wrong character resolves to its original.
   claim every key: RequestKey {
-    if @issued.row(key) is some(code) and typos.is_within(typed, 1, code) { result.code() == code }
+    if @issued.row(key) is some(code) {
+      (if is_typed_with(typed, 0, code) { result == :exact(code) })
+        and (if is_typed_with(typed, 1, code) { result == :repaired(code) })
+    }
   }
 
-  // **Nobody else's order.** With two wrong characters, it never resolves to another code.
+  // **Nobody else's order.** With two wrong characters, it admits that it can't tell.
   claim every meant: Code {
-    if typos.is_within(typed, 2, meant) { result is :unknown or result.code() == meant }
+    if is_typed_with(typed, 2, meant) { result is :unknown }
   }
 
-  // Whatever was typed, the answer is never a code that wasn't issued.
-  claim if result.code() is some(code) {
-    any key: RequestKey { @issued.row(key) == code }
+  // Whatever was typed, an answer is a code that was issued, with at most one character repaired.
+  claim match result {
+    :exact(code) => @has_issued(code) and is_typed_with(typed, 0, code)
+    :repaired(code) => @has_issued(code) and is_typed_with(typed, 1, code)
+    :unknown => true
   }
 
   characters = typos.read(typed) else return :unknown

@@ -1,16 +1,21 @@
 // Finds the code that a person meant by what they typed.
+part proofs/typos
+
 import ./codes { alphabet, Characters, Code, distance, length }
 
 // Returns the nine characters that were typed, in upper case, or none if there are more or fewer.
 pub fn read(typed: [u8]) -> Characters? {
-  claim if typed.size == length and typed.is_ascii() {
-    result is some(characters) and every i in 0..length { characters[i] == typed[i].upper_ascii() }
+  claim (result is not none) == has_nine_characters(typed)
+  claim every code: Code {
+    if result is some(characters) { is_typed_with(typed, distance(code, characters), code) }
   }
 
   var characters = one_byte_each(typed)
+  spec all = characters_in(typed)
 
   // Among just nine characters, a space or a hyphen is a typo, and has to keep its place.
   if characters.size != length { characters.retain(character => character is not ' ' | '-') }
+  prove characters == ungrouped(all).map(point => as_byte(point)) by { separators_stay_put(all) }
   if characters.size != length { return none }
 
   var upper: Characters = [0; length]
@@ -21,6 +26,9 @@ pub fn read(typed: [u8]) -> Characters? {
 
 // A letter such as "é" takes several bytes, but is only one wrong character.
 fn one_byte_each(typed: [u8]) -> List<u8> {
+  claim result == characters_in(typed).map(point => as_byte(point))
+
+  proof ascii_is_a_character_a_byte(typed)
   if typed.is_ascii() { return copy typed }
   typed.utf8_lossy()
     .char_list()
@@ -65,9 +73,25 @@ spec fn agree_except_at(code: Code, typed: Characters, position: Int) -> Bool {
   every i in 0..length { i == position or code[i] == typed[i] }
 }
 
-// Whether `typed` is nine ASCII characters, of which at most `limit` aren't the code's.
-pub spec fn is_within(typed: [u8], limit: Int, code: Code) -> Bool {
-  typed.size == length
-    and (every byte in typed { byte < 0x80 })
-    and range_list(0, length).count(i => typed[i].upper_ascii() != code[i]) <= limit
+// ## What the claims mean by a wrong character
+
+// The code points of the text. Bytes that aren't UTF-8 count as U+FFFD.
+spec fn characters_in(typed: [u8]) -> [Int] { utf8_chars(typed.utf8_lossy()) }
+
+// The characters that stand for a code's, without the separators between groups.
+spec fn ungrouped(all: [Int]) -> [Int] {
+  if all.size == 9 { all } else { all.filter(point => point != ' ' and point != '-') }
+}
+
+pub spec fn has_nine_characters(typed: [u8]) -> Bool { ungrouped(characters_in(typed)).size == 9 }
+
+spec fn is_right(point: Int, meant: u8) -> Bool {
+  point == meant or ('A' <= meant <= 'Z' and point == meant + 32)
+}
+
+// Whether this is the code, in either case and maybe in groups, with exactly that many of its
+// characters wrong.
+pub spec fn is_typed_with(typed: [u8], wrong: Int, code: Code) -> Bool {
+  points = ungrouped(characters_in(typed))
+  points.size == 9 and range_list(0, 9).count(i => not is_right(points[i], code[i])) == wrong
 }
