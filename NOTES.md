@@ -8,6 +8,10 @@ SPEC.md leaves these open. Each has the answer that the program gives today.
 - **Who may call?** There's no sign-in, so anyone who can reach the port may issue and resolve
   codes. All applications share one set of request keys.
 - **Do codes expire?** No. A code is kept for good, and is never given to another key.
+- **Is a separator between groups one of the code's characters?** No, so rules 2 and 3 count only
+  the nine others. A letter in a separator's place is an extra character. So is `X` in
+  `9-K-5HYX9MM`, which also lacks one and so shifts the rest, and could land on another code. It
+  can't be told from a code in uneven groups, unless only groups of three are accepted.
 
 ## Rules that must always hold
 1. Any two issued codes differ in at least three positions.
@@ -23,6 +27,8 @@ SPEC.md leaves these open. Each has the answer that the program gives today.
 - A word that's added to the rude list applies to new codes only.
 - The list has English words only, and also a few numbers, such as 69 and 88.
 - Letters that look like digits aren't read as those digits. An S for a 5 is one wrong character.
+- A space or a hyphen in a character's place is one wrong character, if the code is ungrouped or in
+  three groups of three. In any other grouping, it's a missing character.
 - At most 500 new codes wait for the disk at once, and more get `RETRY`. Other requests go on.
 - Failed saves are logged at most once in ten seconds.
 - SIGTERM gives the requests in progress four seconds to finish.

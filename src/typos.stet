@@ -8,13 +8,23 @@ pub fn read(typed: [u8]) -> Characters? {
   claim (result is not none) == has_nine_characters(typed)
   claim every code: Code {
     if result is some(characters) { is_typed_with(typed, distance(code, characters), code) }
+  } by {
+    if result is some(characters) {
+      mistakes_are_differences(ungrouped(characters_in(typed)), characters, code)
+    }
   }
 
   var characters = one_byte_each(typed)
   spec all = characters_in(typed)
 
-  // Among just nine characters, a space or a hyphen is a typo, and has to keep its place.
-  if characters.size != length { characters.retain(character => character is not ' ' | '-') }
+  // Among just nine characters, or in a group of three, a space or a hyphen is a typo, and has to
+  // keep its place.
+  if characters is [a, b, c, ' ' | '-', d, e, f, ' ' | '-', x, y, z] {
+    characters = [a, b, c, d, e, f, x, y, z]
+  } else if characters.size != length {
+    characters.retain(character => character is not ' ' | '-')
+  }
+
   prove characters == ungrouped(all).map(point => as_byte(point)) by { separators_stay_put(all) }
   if characters.size != length { return none }
 
@@ -78,9 +88,16 @@ spec fn agree_except_at(code: Code, typed: Characters, position: Int) -> Bool {
 // The code points of the text. Bytes that aren't UTF-8 count as U+FFFD.
 spec fn characters_in(typed: [u8]) -> [Int] { utf8_chars(typed.utf8_lossy()) }
 
+spec fn is_separator(point: Int) -> Bool { point == ' ' or point == '-' }
+
 // The characters that stand for a code's, without the separators between groups.
 spec fn ungrouped(all: [Int]) -> [Int] {
-  if all.size == 9 { all } else { all.filter(point => point != ' ' and point != '-') }
+  if all.size == 9 { return all }
+  if all.size == 11 and is_separator(all[3]) and is_separator(all[7]) {
+    return all[..3] + all[4..7] + all[8..]
+  }
+
+  all.filter(point => not is_separator(point))
 }
 
 pub spec fn has_nine_characters(typed: [u8]) -> Bool { ungrouped(characters_in(typed)).size == 9 }

@@ -2,6 +2,10 @@ type Position = Int where 0 <= it < 9
 
 fn meant_by(typed: [u8]) -> Code? { nearest_code(try read(typed)) }
 
+fn in_threes(characters: Characters, separator: Str) -> List<u8> {
+  concat([characters[..3], separator, characters[3..6], separator, characters[6..]])
+}
+
 const sample = codes.from_number(1_234_567)
 
 test "any byte in any position is repaired" {
@@ -21,6 +25,22 @@ test "any character in any code is repaired" (
 ) {
   code = codes.from_number(number)
   expect meant_by(concat([code[..position], "{wrong}", code[position + 1..]])) == code
+
+  grouped = in_threes(code, "-")
+  at = position + position / 3
+  expect meant_by(concat([grouped[..at], "{wrong}", grouped[at + 1..]])) == code
+}
+
+test "any byte in any position of a code in threes is repaired, even a separator" {
+  for separator in ["-", " "] {
+    for position in 0..9 {
+      for byte in 0..256 {
+        var typed = sample
+        typed[position] = u8(byte)
+        expect meant_by(in_threes(typed, separator)) == sample
+      }
+    }
+  }
 }
 
 test "a swapped pair is no code at all" (number: codes.Number, first: Position, second: Position) {
@@ -35,6 +55,8 @@ test "case is ignored, and so are spaces and hyphens between the characters" {
   for typed in ["yyyyyylrl", "YYY-YYY-LRL", " yyy yyy lrl ", "YYY-YéY-LRL", "YYY-YYLRL"] {
     expect meant_by(typed) == code
   }
+
+  for typed in ["YYYY-YYL-RL", "Y Y Y Y Y Y L R L", "YYYYY-YLRO"] { expect meant_by(typed) == code }
 }
 
 test "a missing or an extra character isn't guessed at" {

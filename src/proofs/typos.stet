@@ -18,5 +18,13 @@ proof fn ascii_is_a_character_a_byte(typed: [u8]) {
 
 proof fn separators_stay_put(all: [Int]) {
   claim all.map(point => as_byte(point)).filter(byte => byte is not ' ' | '-')
-    == all.filter(point => point != ' ' and point != '-').map(point => as_byte(point))
+    == all.filter(point => not is_separator(point)).map(point => as_byte(point))
+}
+
+proof fn mistakes_are_differences(points: [Int], characters: Characters, code: Code) {
+  require points.size == length
+  require every i in 0..length { characters[i] == as_byte(points[i]).upper_ascii() }
+  claim range_list(0, 9).count(i => not is_right(points[i], code[i])) == distance(code, characters)
+
+  prove every i in 0..length { is_right(points[i], code[i]) == (characters[i] == code[i]) }
 }
