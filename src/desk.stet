@@ -1,11 +1,21 @@
 // Carries out requests, against the saved codes.
 import error
 import server/rules
-import server/saved_state
+import server/saved_state { Database }
 import ./codes { Code }
 import ./protocol { Reply, Request }
 import ./saves { Saves }
-import ./state { database, Full, RequestKey, State }
+import ./state { database, Full, max_codes, RequestKey, State }
+
+// Whether this is the key's code in the saved state, or was given to it by a change that has been
+// saved.
+pub spec fn is_saved_for(key: [u8], code: Code) -> Bool {
+  (any Database<State>.state(_) returned on_disk {
+    any saved: RequestKey { saved == key and on_disk.code_for(saved) == code }
+  })
+    or ((any Database<State>.change<Code>(_, _, _) returned kept { kept == code })
+      and (any State.issue(_, asked, _) returned given { asked == key and given == code }))
+}
 
 pub fn answer(request: Request) -> Reply {
   match request.verb {
@@ -17,18 +27,26 @@ pub fn answer(request: Request) -> Reply {
   }
 }
 
-fn issue(key: RequestKey) -> Reply {
-  // **Saved first.** The code comes from the saved state, or from a change that has been saved.
-  claim if result is :code(code) {
-    (any saved_state.Database<State>.state(_) returned on_disk { on_disk.code_for(key) == code })
-      or (any saved_state.Database<State>.change<Code>(_, _, _) returned kept { kept == code })
+fn issue(key: RequestKey, quota: Int = max_codes) -> Reply {
+  // **Saved first.** The code is this key's, and it's on disk.
+  claim if result is :code(code) { is_saved_for(key, code) }
+  claim before State.issue(_, asked, limit) { asked == key and limit == quota }
+
+  // A key that has a code is never refused.
+  claim any Database<State>.state(_) returned on_disk {
+    if on_disk.code_for(key) is some(code) { result == :code(code) }
   }
+
+  // Each refusal has its own cause.
+  claim (result is :full) == save_code failed Full
+  claim (result is :retry) == (Saves.begin returned none or save_code failed error.Error)
+  claim result is :code(_) | :full | :retry
 
   // A repeat needn't wait for the disk, since this state has only what's already saved.
   if database.state().code_for(key) is some(code) { return :code(code) }
 
   _place = Saves.begin() else return :retry
-  saved = database.change(rules.no_caller(), (state, _) => state.issue(key)) catch e {
+  saved = save_code(key, quota) catch e {
     match e {
       Full(_) => return :full
       error.Error(failure) => {
@@ -39,4 +57,8 @@ fn issue(key: RequestKey) -> Reply {
   }
 
   :code(saved)
+}
+
+fn save_code(key: RequestKey, quota: Int) -> Code {
+  database.change(rules.no_caller(), (state, _) => state.issue(key, quota))
 }

@@ -7,7 +7,7 @@ import ./rude { is_rude }
 import ./typos { is_typed_with }
 
 // This is about half of the codes that aren't rude, so a free one is found in a few draws.
-const max_codes = 10_000_000
+pub const max_codes = 10_000_000
 
 const max_key_size = 255
 
@@ -41,7 +41,11 @@ pub State is saved_state.Stored {
 
 pub data Full {}
 
-pub fn State.code_for(self, key: RequestKey) -> Code? { @issued.get(key) }
+pub fn State.code_for(self, key: RequestKey) -> Code? {
+  claim result == @issued.row(key)
+
+  @issued.get(key)
+}
 
 pub spec fn State.has_issued(self, code: Code) -> Bool {
   any key: RequestKey { @issued.row(key) == code }
