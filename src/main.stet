@@ -11,9 +11,14 @@ import system
 import tasks
 import server/saved_state
 import ./desk
+import ./promises { subject_of }
 import ./protocol
 import ./saves { Saves }
-import ./state { database }
+import ./state { database, State }
+
+// Nothing is sent but the replies that the claims below describe.
+claim never uses Udp.reply except [handle_datagram]
+claim never uses Udp.send
 
 // How long a shutdown waits for the requests that have begun.
 const shutdown_timeout = 4s
@@ -40,12 +45,31 @@ fn next_datagram(socket: net.Socket) -> tasks.Next<Datagram> {
   }
 }
 
+// Returns none for a datagram that isn't a request.
+fn reply_to(datagram: [u8]) -> List<u8>? {
+  spec key = subject_of(datagram, "ISSUE")
+  spec typed = subject_of(datagram, "RESOLVE")
+  claim (result is none) == (key is none and typed is none)
+  claim if result is some(reply) and key is some(subject) { promises.answers_issue(reply, subject) }
+  claim if result is some(reply) and key is some(subject) { promises.repeats_code(reply, subject) }
+  claim before State.issue(_, _, quota) { quota == 10_000_000 }
+
+  request = try protocol.parse(datagram)
+  protocol.encode(desk.answer(request), request.subject)
+}
+
 fn handle_datagram(socket: net.Socket, datagram: Datagram) {
-  request = protocol.parse(datagram.bytes) else return
-  reply = desk.answer(request)
+  // The sender gets the reply to its datagram, once, if there is one.
+  claim before Udp.reply(_, to, bytes) {
+    to == datagram.sender and last reply_to(datagram.bytes) returned some(reply) and bytes == reply
+  }
+
+  claim Udp.reply.calls.size == if reply_to(datagram.bytes) returned none { 0 } else { 1 }
+
+  reply = reply_to(datagram.bytes) else return
 
   // A reply that can't be sent is like one that's lost on the way, and the client asks again.
-  _ = Udp.reply(socket, datagram.sender, protocol.encode(reply, request.subject))
+  _ = Udp.reply(socket, datagram.sender, reply)
 }
 
 // Each datagram has a task of its own, so that many new codes can share one sync of the disk.

@@ -39,6 +39,28 @@ test "a key gets the same code every time, even after a power failure" {
   })
 }
 
+test "keys that only look alike get different codes" {
+  with_server(() => {
+    long = "k".repeat(254)
+    keys: List<Text> = [
+      "a",
+      "a ",
+      " a",
+      "A",
+      "a b",
+      "a  b",
+      "a-b",
+      "ab",
+      " ",
+      "\u{e9}",
+      "e\u{301}",
+      "{long}1",
+      "{long}2",
+    ]
+    expect Set.of(keys.map(key => issue(key))).size == keys.size
+  })
+}
+
 test "the line's ending isn't part of the key" {
   with_server(() => {
     code = issue("a")
@@ -49,10 +71,11 @@ test "the line's ending isn't part of the key" {
 test "a key is 1 to 255 bytes of text, with no control characters" {
   with_server(() => {
     for key in ["k".repeat(255), "commande n° 7"] { expect issue(key).size == 9 }
-    for key in ["", "k".repeat(256), "a\tb", "a\nISSUE b"] {
+    for key in ["", "k".repeat(256), "a\tb", "a\u{7f}", "a\nISSUE b"] {
       expect send("ISSUE {key}\n") == "BADKEY {key}\n"
     }
 
+    expect send("ISSUE") == "BADKEY \n"
     expect send(concat(["ISSUE ", [0xff]])).starts_with("BADKEY ")
   })
 }

@@ -1,0 +1,50 @@
+// What a client is promised, in terms of the bytes that it sends and gets. main.stet claims this of
+// every reply. The words and limits are README.md's, and are written out again so that a slip in
+// the code can't change them.
+import error
+import server/saved_state { Database }
+import ./codes { Code }
+import ./desk
+import ./saves { Saves }
+import ./state { Full, RequestKey, State }
+
+// Returns the rest of the line, if the datagram begins with this word.
+pub spec fn subject_of(datagram: [u8], word: [u8]) -> [u8]? {
+  ending = if datagram.ends_with("\r\n") { 2 } else if datagram.ends_with("\n") { 1 } else { 0 }
+  line = datagram[..datagram.size - ending]
+  if line == word { [] } else { line.strip_prefix(word + " ") }
+}
+
+spec fn is_key(key: [u8]) -> Bool {
+  1 <= key.size <= 255 and is_utf8(key) and every byte in key { byte >= 0x20 and byte != 0x7f }
+}
+
+spec fn gives_code(reply: [u8], word: [u8], code: Code, subject: [u8]) -> Bool {
+  reply == word + " " + code + " " + subject + "\n"
+}
+
+// Rules 4 and 5. A code is the one that's saved for this very key, and a refusal names its cause.
+pub spec fn answers_issue(reply: [u8], key: [u8]) -> Bool {
+  if not is_key(key) {
+    reply == "BADKEY " + key + "\n"
+  } else {
+    (any code: Code {
+      gives_code(reply, "CODE", code, key) and desk.is_saved_for(key, code)
+    })
+      or (reply == "FULL " + key + "\n" and desk.save_code failed Full)
+      or (reply == "RETRY " + key + "\n"
+        and (desk.save_code failed error.Error or Saves.begin returned none))
+  }
+}
+
+// Rule 4. A key that has a code gets it, even at the quota or while the disk is failing.
+pub spec fn repeats_code(reply: [u8], key: [u8]) -> Bool {
+  not is_key(key)
+    or any Database<State>.state(_) returned on_disk {
+      every known: RequestKey {
+        if known == key and on_disk.code_for(known) is some(code) {
+          gives_code(reply, "CODE", code, key)
+        }
+      }
+    }
+}
