@@ -50,9 +50,15 @@ fn reply_to(datagram: [u8]) -> List<u8>? {
   spec key = subject_of(datagram, "ISSUE")
   spec typed = subject_of(datagram, "RESOLVE")
   claim (result is none) == (key is none and typed is none)
+
   claim if result is some(reply) and key is some(subject) { promises.answers_issue(reply, subject) }
   claim if result is some(reply) and key is some(subject) { promises.repeats_code(reply, subject) }
   claim before State.issue(_, _, quota) { quota == 10_000_000 }
+
+  claim if result is some(reply) and typed is some(text) { promises.repairs(reply, text) }
+  claim if result is some(reply) and typed is some(text) { promises.never_guesses(reply, text) }
+  claim if result is some(reply) and typed is some(text) { promises.answers_resolve(reply, text) }
+  claim if key is none { State.issue never called }
 
   request = try protocol.parse(datagram)
   protocol.encode(desk.answer(request), request.subject)

@@ -106,6 +106,21 @@ test "a typed code resolves if at most one character is wrong" {
   })
 }
 
+test "a code in groups resolves as it does without them" {
+  with_server(() => {
+    code = issue("a")
+    start_of_code = "{code[..3].lower_ascii()}-{code[3..6]} "
+    exact = "{start_of_code}{code[6..]}"
+    two_wrong = "{start_of_code}{code[6..7]}OO"
+    expect send("RESOLVE {exact}\n") == "EXACT {code} {exact}\n"
+    expect send("RESOLVE {two_wrong}\n") == "UNKNOWN {two_wrong}\n"
+    for wrong in ["O", "é", "-"] {
+      typed = "{start_of_code}{code[6..8]}{wrong}"
+      expect send("RESOLVE {typed}\n") == "REPAIRED {code} {typed}\n"
+    }
+  })
+}
+
 test "a code that was never issued is unknown, even if its checks are right" {
   with_server(() => {
     _ = issue("a")

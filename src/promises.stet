@@ -7,6 +7,7 @@ import ./codes { Code }
 import ./desk
 import ./saves { Saves }
 import ./state { Full, RequestKey, State }
+import ./typos { is_typed_with }
 
 // Returns the rest of the line, if the datagram begins with this word.
 pub spec fn subject_of(datagram: [u8], word: [u8]) -> [u8]? {
@@ -45,6 +46,39 @@ pub spec fn repeats_code(reply: [u8], key: [u8]) -> Bool {
         if known == key and on_disk.code_for(known) is some(code) {
           gives_code(reply, "CODE", code, key)
         }
+      }
+    }
+}
+
+// Rule 2. A saved code with at most one wrong character resolves to its original.
+pub spec fn repairs(reply: [u8], typed: [u8]) -> Bool {
+  any Database<State>.state(_) returned on_disk {
+    every code: Code {
+      if on_disk.has_issued(code) {
+        (if is_typed_with(typed, 0, code) { gives_code(reply, "EXACT", code, typed) })
+          and (if is_typed_with(typed, 1, code) { gives_code(reply, "REPAIRED", code, typed) })
+      }
+    }
+  }
+}
+
+spec fn is_unknown(reply: [u8], typed: [u8]) -> Bool { reply == "UNKNOWN " + typed + "\n" }
+
+// Rule 3. With two wrong characters, the server admits that it can't tell.
+pub spec fn never_guesses(reply: [u8], typed: [u8]) -> Bool {
+  every meant: Code {
+    if is_typed_with(typed, 2, meant) { is_unknown(reply, typed) }
+  }
+}
+
+// Rules 3 and 5. Whatever was typed, any other reply gives a saved code that's that close to it.
+pub spec fn answers_resolve(reply: [u8], typed: [u8]) -> Bool {
+  is_unknown(reply, typed)
+    or any Database<State>.state(_) returned on_disk {
+      any code: Code {
+        on_disk.has_issued(code)
+          and ((is_typed_with(typed, 0, code) and gives_code(reply, "EXACT", code, typed))
+            or (is_typed_with(typed, 1, code) and gives_code(reply, "REPAIRED", code, typed)))
       }
     }
 }
