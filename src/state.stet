@@ -36,6 +36,34 @@ pub State is saved_state.Stored {
     are_polite = after.issued.all_new_values(before.issued, code => code, code => not is_rude(code))
     kept_polite = tx.keeps_rule("no new code is rude", are_polite)
     proved require kept_polite
+
+    // The index tests this as the server runs.
+    if not tx.skips_proof {
+      proved require if before.shares_no_code() { after.shares_no_code() }
+    }
+  }
+}
+
+spec fn State.shares_no_code(self) -> Bool {
+  every first: RequestKey {
+    every second: RequestKey {
+      first == second or @issued.row(first) is none or @issued.row(first) != @issued.row(second)
+    }
+  }
+}
+
+pub proof fn new_state_shares_no_code() { claim State {}.shares_no_code() }
+
+pub proof fn issued_codes_are_apart(state: State, first: RequestKey, second: RequestKey) {
+  require state.shares_no_code(), first != second
+
+  // **Distance.** The codes of any two keys differ in at least four positions.
+  claim if state.issued.row(first) is some(one) and state.issued.row(second) is some(other) {
+    codes.distance(one, other) >= 4
+  }
+
+  if state.issued.row(first) is some(one) and state.issued.row(second) is some(other) {
+    codes.codes_are_apart(one, other)
   }
 }
 

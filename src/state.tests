@@ -1,3 +1,7 @@
+import error
+import server/rules
+import server/scenarios
+
 test "a key keeps its code, and another key gets another" {
   var state = State {}
   first = state.issue("order-1")
@@ -47,4 +51,16 @@ test "the rules refuse a code that's changed, removed or rude" {
   expect breaks_a_rule(holding(polite), holding(codes.from_number(2)))
   expect breaks_a_rule(holding(polite), State {})
   expect breaks_a_rule(State {}, holding(codes.from_number(8 * 17 + 10)))  // It has "FK".
+}
+
+fn save_row(key: RequestKey, code: Code) {
+  database.change(rules.no_caller(), (state, _) => { state.issued.put(key, code) })
+}
+
+test "the store refuses to give a code to a second key" with scenarios {
+  with saved_state.Store = database.open_in("data") {
+    save_row("a", codes.from_number(1))
+    expect save_row("b", codes.from_number(1)) fails error.Error { status: 409, .. }
+    expect database.state().code_for("b") is none
+  }
 }
