@@ -50,9 +50,22 @@ fn is_code(characters: Characters) -> Bool {
   check_digits(free) == [digit_of(x), digit_of(y), digit_of(z)]
 }
 
+spec fn number_of(free: [Digit; 6]) -> Int {
+  [a, b, c, d, e, f] = free
+  ((((a * base + b) * base + c) * base + d) * base + e) * base + f
+}
+
+spec fn free_digits(code: Code) -> [Digit; 6] {
+  [a, b, c, d, e, f, _, _, _] = code
+  [digit_of(a), digit_of(b), digit_of(c), digit_of(d), digit_of(e), digit_of(f)]
+}
+
 // Returns the code whose free characters are this number, in base 17.
 pub fn from_number(number: Number) -> Code {
   claim never panics
+
+  // So no two numbers give the same code.
+  claim number_of(free_digits(result)) == number
 
   var free: [Digit; 6] = [0; 6], rest: Int = number
   for position in reverse 0..6 {
@@ -60,10 +73,12 @@ pub fn from_number(number: Number) -> Code {
     rest /= base
   }
 
+  prove number_of(free) == number
   var characters: Characters = [0; length]
   for position, digit in free { characters[position] = alphabet[digit] }
   for position, digit in check_digits(free) { characters[6 + position] = alphabet[digit] }
 
+  prove every position in 0..6 { characters[position] == alphabet[free[position]] }
   Code(characters)
 }
 

@@ -5,7 +5,7 @@ import server/saved_state { Database }
 import ./codes { Code }
 import ./protocol { Reply, Request }
 import ./saves { Saves }
-import ./state { database, Full, max_codes, RequestKey, State }
+import ./state { database, Full, max_codes, Quota, RequestKey, State }
 
 // Whether this is the key's code in the saved state, or was given to it by a change that has been
 // saved.
@@ -27,7 +27,7 @@ pub fn answer(request: Request) -> Reply {
   }
 }
 
-fn issue(key: RequestKey, quota: Int = max_codes) -> Reply {
+fn issue(key: RequestKey, quota: Quota = max_codes) -> Reply {
   // **Saved first.** The code is this key's, and it's on disk.
   claim if result is :code(code) { is_saved_for(key, code) }
   claim before State.issue(_, asked, limit) { asked == key and limit == quota }
@@ -59,6 +59,6 @@ fn issue(key: RequestKey, quota: Int = max_codes) -> Reply {
   :code(saved)
 }
 
-fn save_code(key: RequestKey, quota: Int) -> Code {
+fn save_code(key: RequestKey, quota: Quota) -> Code {
   database.change(rules.no_caller(), (state, _) => state.issue(key, quota))
 }

@@ -6,8 +6,11 @@ import ./codes { Code }
 import ./rude { is_rude }
 import ./typos { is_typed_with }
 
-// This is about half of the codes that aren't rude, so a free one is found in a few draws.
-pub const max_codes = 10_000_000
+// The search for a free code only ends if there is one. A quota takes at most half of the codes,
+// and rude.tests keeps the rude ones under a fifth, so three draws in ten still find one.
+pub type Quota = Int where 0 <= it <= codes.count / 2
+
+pub const max_codes: Quota = 10_000_000
 
 const max_key_size = 255
 
@@ -87,7 +90,7 @@ fn State.is_issued(self, code: Code) -> Bool {
 
 // Returns the key's code, and picks one first if it has none. Codes are drawn at random, so that
 // one doesn't give away the next.
-pub fn State.issue(edit self, key: RequestKey, quota: Int = max_codes) -> Code fails Full {
+pub fn State.issue(edit self, key: RequestKey, quota: Quota = max_codes) -> Code fails Full {
   spec earlier = (old self).issued.row(key)
 
   // **Same key, same code.** Only a new key can be refused, and only at the quota.

@@ -18,6 +18,26 @@ test "a code that's taken is drawn again" {
   expect Random.bytes.calls.size == 3
 }
 
+// If the draws reached only some of the codes, those could run out before the quota does. If they
+// followed a pattern, one code would give away the next.
+test "new codes are spread over all the codes, and so are the steps between them" {
+  var state = State {}, seen = Set<(Int, u8)>(), steps = Set<Int>(), previous = 0
+  for order in 0..1_000 {
+    code = state.issue("order-{order}")
+    for position, character in code { seen.add((position, character)) }
+
+    var number = 0
+    for character in code[..6] {
+      number = number * 17 + (codes.alphabet.find(character) else panic("it's not in the alphabet"))
+    }
+
+    steps.add((number - previous).floor_mod(codes.count))
+    previous = number
+  }
+
+  expect seen.size == 9 * 17 and steps.size > 990
+}
+
 test "at the quota, only new keys are refused" {
   var state = State {}
   first = state.issue("order-1", quota: 1)
