@@ -6,6 +6,19 @@ test "a word is found anywhere in a code, in letters or in digits" {
   }
 }
 
+// Each way that a code could spell a listed word. This is written out by hand, so that a word can't
+// leave the list unnoticed.
+const spellings = """
+  4R53 455 84LL5 8R3457 F46 F49 F4R7 FF5 FK FML 64Y 94Y H473 H3LL KKK KY5 MF 53X 5H46 5H49 5H47 5H7
+  5L46 5L49 5L7 7347 7W47 7W7 W7F XXX 69 88 666
+  """
+
+test "every word that has been listed is still found, wherever it stands" {
+  for spelling in spellings.words() {
+    for at in 0..=9 - spelling.size { expect is_rude("{"2".repeat(at)}{spelling}".pad_end(9, '2')) }
+  }
+}
+
 test "part of a word isn't rude" {
   for text in ["222222222", "KK2K22222", "X22222253", "626292222"] { expect not is_rude(text) }
 }
