@@ -82,6 +82,11 @@ pub fn from_number(number: Number) -> Code {
   Code(characters)
 }
 
+pub proof fn codes_are_unambiguous(code: Code) {
+  // **Alphabet.** These are README.md's characters, written out so that a slip in `alphabet` shows.
+  claim every character in code { "23456789FHKLMRWXY".has(character) }
+}
+
 // The number of positions in which the two differ.
 pub spec fn distance(first: Characters, second: Characters) -> Int {
   range_list(0, length).count(position => first[position] != second[position])
