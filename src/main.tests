@@ -189,7 +189,11 @@ test "a run of failed saves is logged once in ten seconds" {
     for _ in 0..5 { expect send("ISSUE a") == "RETRY a\n" }
     expect since.log_lines().count(line => line.contains("can't save a code")) == 1
 
-    wait(10s)
+    wait(9s)
+    expect send("ISSUE a") == "RETRY a\n"
+    expect since.log_lines().count(line => line.contains("can't save a code")) == 1
+
+    wait(1s)
     expect send("ISSUE a") == "RETRY a\n"
     expect since.log_lines().count(line => line.contains("can't save a code")) == 2
   })
@@ -216,6 +220,21 @@ test "codes still resolve while new ones pile up behind a stalled disk" {
   })
 }
 
+test "exactly 500 new codes may wait for the disk, and each gives its place back" {
+  with_server(() => {
+    for round in 0..2 {
+      set_disk_fault(:slow(2s))
+      replies = tasks.map_index(501, i => {
+        wait(1ms * i)  // In one burst, they'd overflow the socket's buffer.
+        send("ISSUE {round}-{i}", client: "app-{i}")
+      })
+
+      expect replies.count(reply => reply.starts_with("CODE ")) == 500
+      expect replies.count(reply => reply.starts_with("RETRY ")) == 1
+    }
+  })
+}
+
 test "a shutdown answers a request that's being saved" {
   with_server(() => {
     since = checkpoint()
@@ -232,6 +251,43 @@ test "a shutdown answers a request that's being saved" {
     set_disk_fault(:ok)
     start([])
     expect issue("a") == code
+  })
+}
+
+// Sends SIGTERM just after a request whose save takes this long. Returns the reply, and how many
+// milliseconds the server took to exit.
+fn shut_down_during_save(save_time: Duration) -> (Text, Int) {
+  set_disk_fault(:slow(save_time))
+  tasks.all(
+    () => send("ISSUE a"),
+    () => {
+      wait(100ms)
+      since = checkpoint()
+      send_sigterm()
+      expect since.exit_codes() == [0]
+      checkpoint().at - since.at
+    },
+  )
+}
+
+test "a shutdown waits for a save that ends within four seconds" {
+  with_server(() => {
+    (reply, _) = shut_down_during_save(3900ms)
+    set_disk_fault(:ok)
+    start([])
+    expect code_in(reply, "a") == issue("a")
+  })
+}
+
+test "a shutdown gives up on a save after four seconds, and sends no code for it" {
+  with_server(() => {
+    earlier = issue("earlier")
+    (reply, took) = shut_down_during_save(each(4300ms, 20s))
+    expect reply == "" and 4_000 <= took < 5_000
+
+    set_disk_fault(:ok)
+    start([])
+    expect issue("earlier") == earlier and issue("a") != earlier
   })
 }
 
