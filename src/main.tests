@@ -1,7 +1,8 @@
 // These tests run the real main on a simulated network, disk and clock.
 import tasks
 import server/scenarios {
-  checkpoint, power_loss, send_sigterm, set_disk_fault, start, udp_connect_to, wait, write_bytes,
+  checkpoint, power_loss, run_command, send_sigterm, set_disk_fault, start, udp_connect_to, wait,
+  write_bytes,
 }
 
 with scenarios
@@ -297,5 +298,26 @@ test "an idle server shuts down at once" {
     since = checkpoint()
     send_sigterm()
     expect since.exit_codes() == [0] and checkpoint().at - since.at < 1_000
+  })
+}
+
+// ## The data folder
+// A server that started without all of the saved codes would give old keys new ones.
+
+test "a second server can't use the same data" {
+  with_server(() => {
+    code = issue("a")
+    expect run_command("--listen 127.0.0.1:8091 --data data").exit_code == 3
+    expect issue("a") == code
+  })
+}
+
+test "with DATA_THERE, a server doesn't start on a folder that has no codes" {
+  with_server(() => {
+    code = issue("a")
+    expect run_command("DATA_THERE=1 --listen 127.0.0.1:8091 --data mistyped").exit_code == 2
+
+    start(["DATA_THERE=1"])
+    expect issue("a") == code
   })
 }
