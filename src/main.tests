@@ -1,8 +1,8 @@
 // These tests run the real main on a simulated network, disk and clock.
 import tasks
 import server/scenarios {
-  checkpoint, power_loss, run_command, send_sigterm, set_disk_fault, start, udp_connect_to, wait,
-  write_bytes,
+  checkpoint, kill, power_loss, run_command, send_sigterm, set_disk_fault, start, udp_connect_to,
+  wait, write_bytes,
 }
 
 with scenarios
@@ -319,5 +319,80 @@ test "with DATA_THERE, a server doesn't start on a folder that has no codes" {
 
     start(["DATA_THERE=1"])
     expect issue("a") == code
+  })
+}
+
+// ## Against a plain model
+
+type Key = Int where 0 <= it < 4
+type Slip = Int where 0 <= it < 9
+
+type Action =
+  | issue(Key)
+  | resolve(Key, wrong_at: Slip?, also_wrong_at: Slip?, with_character: Char, is_grouped: Bool)
+  | fill_disk
+  | free_disk
+  | kill
+  | lose_power
+  | restart
+
+type Actions = List<Action> where it.size <= 16
+
+fn differences(first: Str, second: Str) -> Int {
+  List.filled_by(9, i => first[i] != second[i]).count(differs => differs)
+}
+
+// Returns what's typed with this character at those positions, and how many that makes wrong.
+fn mistype(code: Str, positions: [Slip?], character: Char, is_grouped: Bool) -> (Text, Int) {
+  var typed = "", wrong = 0
+  for at, right in code.char_list() {
+    if is_grouped and at is 3 | 6 { typed.add("-") }
+    chosen = if positions.any(position => position == at) { character } else { right }
+    typed.push_char(chosen)
+    if chosen.lower_ascii() != right.lower_ascii() { wrong += 1 }
+  }
+
+  (typed, wrong)
+}
+
+test "the server agrees with a plain map of keys to codes" (actions: Actions) {
+  with_server(() => {
+    keys = ["a", "a ", "A", "b"]
+    var model = Map<Key, Text>(), is_disk_full = false
+    model[0] = issue(keys[0])
+    for action in actions {
+      match action {
+        :issue(key) => if model.get(key) is some(code) {
+          expect issue(keys[key]) == code
+        } else if is_disk_full {
+          expect send("ISSUE {keys[key]}\n") == "RETRY {keys[key]}\n"
+        } else {
+          code = issue(keys[key])
+          expect model.all((_, other) => differences(code, other) >= 3)
+          model[key] = code
+        }
+        :resolve(key, wrong_at, also_wrong_at, character, is_grouped) => {
+          code = model.get(key) else model[0]
+          (typed, wrong) = mistype(code, [wrong_at, also_wrong_at], character, is_grouped)
+          expect send("RESOLVE {typed}\r\n") == match wrong {
+            0 => "EXACT {code} {typed}\n"
+            1 => "REPAIRED {code} {typed}\n"
+            else => "UNKNOWN {typed}\n"
+          }
+        }
+        :fill_disk | :free_disk => {
+          is_disk_full = action is :fill_disk
+          set_disk_fault(if is_disk_full { :full } else { :ok }, optional: true)
+        }
+        :kill | :lose_power | :restart => {
+          is_disk_full = false
+          set_disk_fault(:ok, optional: true)
+          if action is :kill { kill() } else if action is :lose_power { power_loss() }
+          start([])
+        }
+      }
+    }
+
+    for key, code in model { expect issue(keys[key]) == code }
   })
 }
