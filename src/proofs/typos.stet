@@ -10,10 +10,7 @@ proof fn ascii_is_a_character_a_byte(typed: [u8]) {
     is_utf8(typed) and utf8_chars(typed) == typed.map(byte => Int(byte))
   }
 
-  if every byte in typed { byte < 0x80 } {
-    utf8_ascii(typed)
-    if typed.size > 0 { ascii_is_a_character_a_byte(typed[1..]) }
-  }
+  if typed.size > 0 { ascii_is_a_character_a_byte(typed[1..]) }
 }
 
 proof fn separators_stay_put(all: [Int]) {
