@@ -60,5 +60,10 @@ fn issue(key: RequestKey, quota: Quota = max_codes) -> Reply {
 }
 
 fn save_code(key: RequestKey, quota: Quota) -> Code {
-  database.change(rules.no_caller(), (state, _) => state.issue(key, quota))
+  database.change(rules.no_caller(), (state, _) => {
+    // The code is in the state that this change saves.
+    claim if succeeds { state.code_for(key) == result }
+
+    state.issue(key, quota)
+  })
 }
