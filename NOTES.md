@@ -9,9 +9,11 @@ SPEC.md leaves these open. Each has the answer that the program gives today.
   codes. All applications share one set of request keys.
 - **Do codes expire?** No. A code is kept for good, and is never given to another key.
 - **Is a separator between groups one of the code's characters?** No, so rules 2 and 3 count only
-  the nine others. A letter in a separator's place is an extra character. So is `X` in
-  `9-K-5HYX9MM`, which also lacks one and so shifts the rest, and could land on another code. It
-  can't be told from a code in uneven groups, unless only groups of three are accepted.
+  the nine others, and a letter in a separator's place is an extra character. Two kinds of text then
+  read as a code with its characters shifted, which can land on another code, at the odds that
+  README.md gives or less. One has both a missing and an extra character, as `9-K-5HYX9MM` does. The
+  other has a missing character and just one separator, as `9RK5-HY9M` does. Accepting only groups
+  of three would stop the first, and refusing a separator as a typo would stop the second.
 
 ## Rules that must always hold
 1. Any two issued codes differ in at least three positions.

@@ -21,10 +21,11 @@ won't start without it. A million codes with 36-byte keys take about 60 MB of me
 add about two seconds to each start.
 
 ## The protocol
-A request is one line in one datagram of up to 1,024 bytes, and a final LF or CR LF is optional.
-Anything else gets no reply. If no reply comes, send the request again, which is always safe. A
-reply is one line, which ends with the key or the text that was sent. Check that, since a datagram
-can come late or twice.
+A request is one datagram of up to 1,024 bytes that begins with the word `ISSUE` or `RESOLVE`, and a
+final LF or CR LF is optional. Anything else gets no reply. If no reply comes, send the request
+again, which is always safe. A reply is one datagram, which ends with the key or the text that was
+sent, and an LF. Check that, since a datagram can come late or twice. The text comes back unchanged,
+so a reply has more than one line if its request did.
 
 | Request | Reply | Meaning |
 |-|-|-|
@@ -42,19 +43,35 @@ wrong characters, a typed code can still land on another one: about one random s
 alphabet in 800 does, for each million codes issued.
 
 ## What's proved
-The proofs take the store's word for its tables, and for when a change is on disk.
-- Any two codes differ in at least four positions.
-- An issued code with one wrong ASCII character resolves to its original. With two, it never
-  resolves to another code. Whatever is typed, the answer is never a code that wasn't issued.
-- No change alters or removes a key's code. Issuing returns a key's code if it has one. A new key's
-  code is one that no other key has, and that the rude-word check passes.
-- The code in an answer to `ISSUE` comes from the saved state, or from a change that has been saved.
+These are proved of the bytes of the reply, for every datagram that's handled. src/promises.stet has
+their exact terms. The proofs take the store's word for its tables, and for when a change is on
+disk. They leave out a request that panics, runs out of time or memory, or is ended by a shutdown.
+- A request gets one reply, addressed to its sender. A datagram that isn't one gets none.
+- `CODE` gives the code that's saved for that very key, byte for byte. A key that has a saved code
+  always gets it, even at the quota or while the disk is failing.
+- A key gets `BADKEY` just if it breaks the rule above. It gets `FULL` only if its save was refused
+  as full, and `RETRY` only if its save failed or had no place to wait.
+- A saved code gets `EXACT`, and with one wrong character `REPAIRED`. With two, any code gets
+  `UNKNOWN`. That holds in either case, in groups, and for wrong characters of any script. The
+  separators between groups aren't counted as characters, and NOTES.md says what that leaves out.
+- Whatever is typed, any reply but `UNKNOWN` gives a saved code that's at most one character from it.
+
+These are proved of the saved codes:
+- No change alters or removes a key's code, or gives one code to two keys.
+- The codes of any two keys differ in at least four positions, and use only the alphabet above.
+- No new code spells a word on the list, in letters or in the digits that look like them.
+- Picking a code refuses a key just if it's new and there are already 10 million.
 
 ## What's only tested
-- Reading requests and writing replies, and that each request's key and text reach those functions.
-- Typed codes with separators or non-ASCII characters, and telling `EXACT` from `REPAIRED`.
-- That the rude-word check finds the listed words, and that the search for a free code ends.
+- That datagrams of up to 1,024 bytes get from the socket to the proved code, with their senders.
+- That a new key gets a code when the disk works, and that the store passes on a refusal at the
+  quota. That's tested with a quota of one.
+- That the search for a free code ends, and that its draws are spread over all the codes. The quota
+  can't be set above half of the codes, and a sample shows that under a fifth are rude.
+- That no word has left the rude list, and that the checks are still those of the issued codes.
 - That codes survive kills, power failures and a bad disk, that clients who race get one code for a
   key, and that shutdown and overload behave as NOTES.md says.
+- That a server won't start on data that another is using, or with `DATA_THERE=1` on none.
 
-The store also checks every change as it runs, and refuses one that would give a code to two keys.
+The store also checks every change as it runs. It refuses one that would alter or remove a code,
+give a code to two keys, or add a rude one.
