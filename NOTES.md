@@ -8,12 +8,14 @@ SPEC.md leaves these open. Each has the answer that the program gives today.
 - **Who may call?** There's no sign-in, so anyone who can reach the port may issue and resolve
   codes. All applications share one set of request keys.
 - **Do codes expire?** No. A code is kept for good, and is never given to another key.
+- **Is a space or a hyphen ever a wrong character?** Yes, so that rule 2 holds for any character.
+  But then a code with a character missing and one separator, as in `9RK5-HY9M` or with a stray
+  space at an end, is read with its characters shifted, and can land on another code. Never
+  repairing a space or a hyphen would stop that, and would make an exception to rule 2.
 - **Is a separator between groups one of the code's characters?** No, so rules 2 and 3 count only
-  the nine others, and a letter in a separator's place is an extra character. Two kinds of text then
-  read as a code with its characters shifted, which can land on another code, at the odds that
-  README.md gives or less. One has both a missing and an extra character, as `9-K-5HYX9MM` does. The
-  other has a missing character and just one separator, as `9RK5-HY9M` does. Accepting only groups
-  of three would stop the first, and refusing a separator as a typo would stop the second.
+  the nine others, and anything else in a separator's place is an extra character. `9RK05HY-9MM`
+  gets `UNKNOWN`, and `9-K-5HYX9MM` is read with its characters shifted, and can land on another
+  code. Accepting only groups of three would stop that, and would refuse a misplaced hyphen.
 
 ## Rules that must always hold
 1. Any two issued codes differ in at least three positions.

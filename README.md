@@ -38,9 +38,13 @@ so a reply has more than one line if its request did.
 | | `UNKNOWN typed` | The server can't tell. |
 
 Keys are compared byte for byte. A typed code may be in either case, and may be grouped with spaces
-or hyphens, as in `9rk-5hy-9mm`. A missing or an extra character isn't repaired. With three or more
-wrong characters, a typed code can still land on another one: about one random string of the
-alphabet in 800 does, for each million codes issued.
+or hyphens, as in `9rk-5hy-9mm`.
+
+With three or more wrong characters, a typed code can still land on somebody else's: about one
+random string of the alphabet in 800 does, for each million codes issued. A missing or an extra
+character gets `UNKNOWN`, unless the text still counts as nine characters. Then its characters are
+shifted, and it can land on another code too. Eight characters and one space or hyphen count as
+nine, even if the space is at an end, so trim what a customer typed before you send it.
 
 ## What's proved
 These are proved of the bytes of the reply, for every datagram that's handled. src/promises.stet has
