@@ -16,6 +16,8 @@ SPEC.md leaves these open. Each has the answer that the program gives today.
   the nine others, and anything else in a separator's place is an extra character. `9RK05HY-9MM`
   gets `UNKNOWN`, and `9-K-5HYX9MM` is read with its characters shifted, and can land on another
   code. Accepting only groups of three would stop that, and would refuse a misplaced hyphen.
+- **May a request have a line break inside it?** Yes, and its reply repeats it. So typed text can
+  forge a reply for a client that reads by the line. Ignoring such requests would stop that.
 
 ## Rules that must always hold
 1. Any two issued codes differ in at least three positions.

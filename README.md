@@ -24,8 +24,9 @@ add about two seconds to each start.
 A request is one datagram of up to 1,024 bytes that begins with the word `ISSUE` or `RESOLVE`, and a
 final LF or CR LF is optional. Anything else gets no reply. If no reply comes, send the request
 again, which is always safe. A reply is one datagram, which ends with the key or the text that was
-sent, and an LF. Check that, since a datagram can come late or twice. The text comes back unchanged,
-so a reply has more than one line if its request did.
+sent, and an LF. A datagram can come late or twice, so check that the whole of that field is yours:
+the reply for `order 17` also ends with `17`. Read replies by the datagram, and not by the line. The
+text comes back unchanged, so one with a line break in it could pass for a second reply.
 
 | Request | Reply | Meaning |
 |-|-|-|

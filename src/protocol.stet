@@ -1,4 +1,4 @@
-// The requests and replies, each of which is one line in one datagram. README.md lists them.
+// The requests and replies, each of which is one datagram. README.md lists them.
 import ./codes { Code }
 import ./state { Resolution }
 
