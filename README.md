@@ -51,15 +51,17 @@ nine, even if the space is at an end, so trim what a customer typed before you s
 These are proved of the bytes of the reply, for every datagram that's handled. src/promises.stet has
 their exact terms. The proofs take the store's word for its tables, and for when a change is on
 disk. They leave out a request that panics, runs out of time or memory, or is ended by a shutdown.
-- A request gets one reply, addressed to its sender. A datagram that isn't one gets none.
+- A request is sent one reply, addressed to its sender. A datagram that isn't one gets none.
 - `CODE` gives the code that's saved for that very key, byte for byte. A key that has a saved code
   always gets it, even at the quota or while the disk is failing.
 - A key gets `BADKEY` just if it breaks the rule above. It gets `FULL` only if its save was refused
   as full, and `RETRY` only if its save failed or had no place to wait.
 - A saved code gets `EXACT`, and with one wrong character `REPAIRED`. With two, any code gets
-  `UNKNOWN`. That holds in either case, in groups, and for wrong characters of any script. The
-  separators between groups aren't counted as characters, and NOTES.md says what that leaves out.
-- Whatever is typed, any reply but `UNKNOWN` gives a saved code that's at most one character from it.
+  `UNKNOWN`. That holds in either case, in groups, and for wrong characters of any script. It leaves
+  out a mistyped separator, and a space or a hyphen that's typed for a character of a code that has
+  separators other than the two between its groups of three.
+- Whatever is typed, any reply but `UNKNOWN` gives a saved code that's at most one character from
+  the text. That needn't be the code that the customer meant.
 
 These are proved of the saved codes:
 - No change alters or removes a key's code, or gives one code to two keys.
