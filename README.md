@@ -17,8 +17,9 @@ It prints `ready` once it's listening. Then, in bash:
 
 There's no sign-in, so listen only where your own applications can reach it. The data folder is the
 only record of the codes. Back it up, and after the first run set `DATA_THERE=1`, so that the server
-won't start without it. A million codes with 36-byte keys take about 60 MB of memory, and
-add about two seconds to each start.
+won't start without it. It will start on an old copy, or on a file that was cut short after a kill,
+and the keys that those lack then get new codes. A million codes with 36-byte keys take about 60 MB
+of memory, and add about two seconds to each start.
 
 ## The protocol
 A request is one datagram of up to 1,024 bytes that begins with the word `ISSUE` or `RESOLVE`, and a
