@@ -9,6 +9,47 @@ test "a key keeps its code, and another key gets another" {
   expect state.issue("order-1") == first
 }
 
+fn as_code(text: Str) -> Code {
+  [a, b, c, d, e, f, x, y, z] = text.bytes else panic("{text} isn't nine characters")
+  Code([a, b, c, d, e, f, x, y, z])
+}
+
+// The code's number, which is its first six characters in base 17.
+fn number_of(code: Code) -> Int {
+  var number = 0
+  for character in code[..6] {
+    number = number * 17 + (codes.alphabet.find(character) else panic("it's not in the alphabet"))
+  }
+
+  number
+}
+
+fn draw_next(code: Code) {
+  Random.bytes.answer_next(copy u64(number_of(code)).le_bytes()[..])
+}
+
+test "a code with a character left out doesn't reach an order that came later" {
+  (meant, twin, typed) =
+    each(("4L5X4544M", "L5X4544MW", "L5X4544M "), ("KM273K62R", "KM27Y3K6R", "KM27-3K6R"))
+  var state = State {}
+  draw_next(as_code(meant))
+  expect state.issue("order-1") == meant
+  draw_next(as_code(twin))
+  _ = state.issue("order-2")
+  expect state.resolve(typed) == :unknown
+}
+
+test "a twin of an issued code is drawn again, whichever of the two came first" {
+  (one, other) = each(("4L5X4544M", "L5X4544MW"), ("KM273K62R", "KM27Y3K6R"))
+  (first, twin) = each((one, other), (other, one))
+  var state = State {}
+  draw_next(as_code(first))
+  expect state.issue("order-1") == first
+  draw_next(as_code(twin))
+  draw_next(as_code("9RK5HY9MM"))
+  expect state.issue("order-2") == "9RK5HY9MM"
+}
+
 test "a code that's taken is drawn again" {
   var state = State {}
   Random.bytes.answer_next(List.filled(8, u8(0)))
@@ -26,11 +67,7 @@ test "new codes are spread over all the codes, and so are the steps between them
     code = state.issue("order-{order}")
     for position, character in code { seen.add((position, character)) }
 
-    var number = 0
-    for character in code[..6] {
-      number = number * 17 + (codes.alphabet.find(character) else panic("it's not in the alphabet"))
-    }
-
+    number = number_of(code)
     steps.add((number - previous).floor_mod(codes.count))
     previous = number
   }
