@@ -27,6 +27,10 @@ SPEC.md leaves these open. Each has the answer that the program gives today.
 4. The same request key gets the same code, even after a restart, and no other key gets that code.
 5. A code is saved before any reply that names it leaves.
 6. A code uses only the unambiguous alphabet, and spells no word on the list of rude words.
+7. A new code is never the twin of an issued one. Two different codes are twins if leaving one
+   character out of each can give the same eight. So a code with one character left out never
+   resolves to another, wherever spaces or hyphens are put in it. Twins in old data are the only
+   exception, and keep their keys and their answers.
 
 ## Other rules
 - New codes are drawn at random, so one doesn't give away the next. They're too short to be secrets.

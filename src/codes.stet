@@ -106,3 +106,23 @@ pub proof fn only_one_is_near(typed: Characters, near: Code, other: Code) {
   codes_are_apart(near, other)
   triangle_inequality(near, typed, other)
 }
+
+// The character at this position, once the one at `left_out` is gone.
+pub spec fn without(code: Code, left_out: Int, position: Int) -> u8 {
+  require 0 <= position < length - 1
+
+  if position < left_out { code[position] } else { code[position + 1] }
+}
+
+pub spec fn agree_without(first: Code, from_first: Int, second: Code, from_second: Int) -> Bool {
+  every i in 0..length - 1 {
+    without(first, from_first, i) == without(second, from_second, i)
+  }
+}
+
+// Whether leaving one character out of each can give the same eight, in the same order.
+pub spec fn are_twins(first: Code, second: Code) -> Bool {
+  first != second and any i in 0..length {
+    any j in 0..length { agree_without(first, i, second, j) }
+  }
+}

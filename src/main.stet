@@ -58,6 +58,10 @@ fn reply_to(datagram: [u8]) -> List<u8>? {
   claim if result is some(reply) and typed is some(text) { promises.repairs(reply, text) }
   claim if result is some(reply) and typed is some(text) { promises.never_guesses(reply, text) }
   claim if result is some(reply) and typed is some(text) { promises.answers_resolve(reply, text) }
+  claim if result is some(reply) and typed is some(text) {
+    promises.keeps_to_its_order(reply, text)
+  }
+
   claim if key is none { State.issue never called }
 
   request = try protocol.parse(datagram)

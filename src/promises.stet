@@ -7,7 +7,7 @@ import ./codes { Code }
 import ./desk
 import ./saves { Saves }
 import ./state { Full, RequestKey, State }
-import ./typos { is_typed_with }
+import ./typos { is_typed_with, is_typed_with_one_missing }
 
 // Returns the rest of the line, if the datagram begins with this word.
 pub spec fn subject_of(datagram: [u8], word: [u8]) -> [u8]? {
@@ -68,6 +68,18 @@ spec fn is_unknown(reply: [u8], typed: [u8]) -> Bool { reply == "UNKNOWN " + typ
 pub spec fn never_guesses(reply: [u8], typed: [u8]) -> Bool {
   every meant: Code {
     if is_typed_with(typed, 2, meant) { is_unknown(reply, typed) }
+  }
+}
+
+// Rule 7. A code with a character left out reaches no other, unless it has a twin that's saved.
+// `State.rules` shows that only codes in old data have one.
+pub spec fn keeps_to_its_order(reply: [u8], typed: [u8]) -> Bool {
+  any Database<State>.state(_) returned on_disk {
+    every meant: Code {
+      if is_typed_with_one_missing(typed, meant) and not on_disk.has_twin_of(meant) {
+        is_unknown(reply, typed) or gives_code(reply, "REPAIRED", meant, typed)
+      }
+    }
   }
 }
 

@@ -4,7 +4,7 @@ import server/saved_state
 import server/store
 import ./codes { Code }
 import ./rude { is_rude }
-import ./typos { is_typed_with }
+import ./typos { is_typed_with, is_typed_with_one_missing }
 
 // The search for a free code only ends if there is one. A quota takes at most half of the codes,
 // and rude.tests keeps the rude ones under a fifth, so three draws in ten still find one.
@@ -44,6 +44,10 @@ pub State is saved_state.Stored {
     if not tx.skips_proof {
       proved require if before.shares_no_code() { after.shares_no_code() }
     }
+
+    if not tx.skips_proof {
+      proved require after.has_no_new_twins(before)
+    }
   }
 }
 
@@ -51,6 +55,15 @@ spec fn State.shares_no_code(self) -> Bool {
   every first: RequestKey {
     every second: RequestKey {
       first == second or @issued.row(first) is none or @issued.row(first) != @issued.row(second)
+    }
+  }
+}
+
+// **No twins.** Old data may have twins, but a code that's new or that had no twin has none now.
+spec fn State.has_no_new_twins(self, before: State) -> Bool {
+  every code: Code {
+    if @has_issued(code) and @has_twin_of(code) {
+      before.has_issued(code) and before.has_twin_of(code)
     }
   }
 }
@@ -80,6 +93,10 @@ pub fn State.code_for(self, key: RequestKey) -> Code? {
 
 pub spec fn State.has_issued(self, code: Code) -> Bool {
   any key: RequestKey { @issued.row(key) == code }
+}
+
+pub spec fn State.has_twin_of(self, code: Code) -> Bool {
+  any other: Code { @has_issued(other) and codes.are_twins(code, other) }
 }
 
 fn State.is_issued(self, code: Code) -> Bool {
@@ -132,6 +149,15 @@ pub fn State.resolve(self, typed: [u8]) -> Resolution {
   // **Nobody else's order.** With two wrong characters, it admits that it can't tell.
   claim every meant: Code {
     if is_typed_with(typed, 2, meant) { result is :unknown }
+  }
+
+  // With a character left out, a code that has no issued twin reaches no other.
+  claim every meant: Code {
+    if is_typed_with_one_missing(typed, meant) and not @has_twin_of(meant) {
+      result is :unknown or result == :repaired(meant)
+    }
+  } by {
+    if result is :exact(code) | :repaired(code) { typos.only_a_twin_is_near(typed, meant, code) }
   }
 
   // Whatever was typed, an answer is a code that was issued, with at most one character repaired.

@@ -90,6 +90,8 @@ spec fn characters_in(typed: [u8]) -> [Int] { utf8_chars(typed.utf8_lossy()) }
 
 spec fn is_separator(point: Int) -> Bool { point == ' ' or point == '-' }
 
+spec fn without_separators(all: [Int]) -> [Int] { all.filter(point => not is_separator(point)) }
+
 // The characters that stand for a code's, without the separators between groups.
 spec fn ungrouped(all: [Int]) -> [Int] {
   if all.size == 9 { return all }
@@ -97,7 +99,7 @@ spec fn ungrouped(all: [Int]) -> [Int] {
     return all[..3] + all[4..7] + all[8..]
   }
 
-  all.filter(point => not is_separator(point))
+  without_separators(all)
 }
 
 pub spec fn has_nine_characters(typed: [u8]) -> Bool { ungrouped(characters_in(typed)).size == 9 }
@@ -111,4 +113,43 @@ spec fn is_right(point: Int, meant: u8) -> Bool {
 pub spec fn is_typed_with(typed: [u8], wrong: Int, code: Code) -> Bool {
   points = ungrouped(characters_in(typed))
   points.size == 9 and range_list(0, 9).count(i => not is_right(points[i], code[i])) == wrong
+}
+
+spec fn is_all_but_one(points: [Int], code: Code, left_out: Int) -> Bool {
+  points.size == 8 and every i in 0..8 { is_right(points[i], codes.without(code, left_out, i)) }
+}
+
+// Whether this is the code with one character left out, in either case, and with any number of
+// spaces and hyphens anywhere.
+pub spec fn is_typed_with_one_missing(typed: [u8], code: Code) -> Bool {
+  any left_out in 0..9 {
+    is_all_but_one(without_separators(characters_in(typed)), code, left_out)
+  }
+}
+
+// Such a text can only be taken for a twin of the code that was meant.
+pub proof fn only_a_twin_is_near(typed: [u8], meant: Code, other: Code) {
+  claim if is_typed_with_one_missing(typed, meant) {
+    not is_typed_with(typed, 0, other)
+      and if is_typed_with(typed, 1, other) { other == meant or codes.are_twins(meant, other) }
+  }
+
+  all = characters_in(typed)
+  points = ungrouped(all)
+  if is_typed_with_one_missing(typed, meant) and points.size == 9 {
+    // One of the nine is a separator, so the other eight are all right for the other code too.
+    ungrouping_drops_only_separators(all)
+    gap = only_separator(points)
+    a_separator_is_a_mistake(points, gap, other)
+    if is_typed_with(typed, 1, other) and other != meant {
+      prove is_all_but_one(without_separators(all), other, gap)
+      prove every left_out in 0..9 {
+        if is_all_but_one(without_separators(all), meant, left_out) {
+          codes.are_twins(meant, other)
+        }
+      } by {
+        the_same_eight_make_twins(without_separators(all), meant, left_out, other, gap)
+      }
+    }
+  }
 }
