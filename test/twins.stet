@@ -1,0 +1,30 @@
+// Has the built server issue 200,000 codes, many at once and with a restart halfway. Left to
+// chance, about 120 pairs of them would be twins.
+import exec
+import settings
+import ./client { issue_all, start_server, without }
+
+const orders = 200_000
+
+fn check_no_twins(codes: [Text]) {
+  var owners = Map<Text, Int>()
+  for order, code in codes {
+    for at in 0..9 {
+      owner = owners.get_or_insert(without(code, at), order)
+      if owner != order { panic("{code} is a twin of {codes[owner]}") }
+    }
+  }
+}
+
+fn main() {
+  port = settings.port("PORT") else panic("PORT isn't set")
+  first_run = start_server(port)
+  earlier = issue_all(port, 0, orders / 2)
+
+  _ = exec.stop(first_run, :kill, 10s)
+  second_run = start_server(port)
+  later = issue_all(port, orders / 2, orders)
+  _ = exec.stop(second_run, :term, 10s)
+
+  check_no_twins(earlier + later)
+}
