@@ -1,7 +1,9 @@
 // What a code is. It has six free characters, and then three check characters that are worked out
-// from those. The checks keep all possible codes apart, so a new one needn't be compared with the
-// ones that have been issued.
+// from those. The checks keep all possible codes apart, position by position. They don't keep two
+// codes from being twins, so a new one's twins have to be looked up.
 part proofs/codes
+
+import arrays
 
 // This leaves out the vowels, the look-alikes (0 O Q, 1 I, Z for 2, S for 5, G for 6, B for 8), and
 // the letters that sound like another character (C D P T V like 3, J like K, N like M). Saved codes
@@ -107,6 +109,8 @@ pub proof fn only_one_is_near(typed: Characters, near: Code, other: Code) {
   triangle_inequality(near, typed, other)
 }
 
+// ## Twins
+
 // The character at this position, once the one at `left_out` is gone.
 pub spec fn without(code: Code, left_out: Int, position: Int) -> u8 {
   require 0 <= position < length - 1
@@ -125,4 +129,88 @@ pub spec fn are_twins(first: Code, second: Code) -> Bool {
   first != second and any i in 0..length {
     any j in 0..length { agree_without(first, i, second, j) }
   }
+}
+
+pub proof fn twins_are_mutual(first: Code, second: Code) {
+  claim are_twins(first, second) == are_twins(second, first)
+}
+
+// A code's characters, as their places in the alphabet. Those are much quicker to check.
+type Digits = [Digit; length]
+
+type Position = Int where 0 <= it < length
+
+// Returns every code that's a twin of this one. Seven codes in eight have none.
+pub fn twins_of(code: Code) -> List<Code> {
+  claim every other: Code { result.has(other) == are_twins(code, other) }
+
+  digits = arrays.map(code, character => digit_of(character))
+  var twins = List<Code>()
+  for left_out in 0..length {
+    invariant has_twins_so_far(twins, code, left_out, 0)
+
+    for gap in 0..length {
+      invariant has_twins_so_far(twins, code, left_out, gap)
+
+      moved = move_gap(digits, left_out, gap)
+      prove every other: Code {
+        fits(other, moved, gap) == agree_without(code, left_out, other, gap)
+      } by {
+        digits_agree(code, left_out, moved, other, gap)
+      }
+
+      if fill_gap(moved, gap) is some(other) and other != code { twins.push(other) }
+    }
+  }
+
+  twins
+}
+
+// Where the ith of the other eight stands, among all nine.
+fn skipping(skipped: Position, i: Position) -> Int {
+  if i < skipped { i } else { i + 1 }
+}
+
+// Leaves one digit out, and puts a 0 among the other eight.
+fn move_gap(digits: Digits, left_out: Position, gap: Position) -> Digits {
+  claim result[gap] == 0
+  claim every i in 0..length - 1 { result[skipping(gap, i)] == digits[skipping(left_out, i)] }
+
+  var moved: Digits = [0; length]
+  for i in 0..length - 1 { moved[skipping(gap, i)] = digits[skipping(left_out, i)] }
+
+  moved
+}
+
+// Returns the code that has these digits everywhere but in the gap, if there is one.
+fn fill_gap(digits: Digits, gap: Position) -> Code? {
+  require digits[gap] == 0
+  claim if result is some(code) { fits(code, digits, gap) }
+  claim every code: Code {
+    if fits(code, digits, gap) { result == code }
+  }
+
+  // A free character has to make up the first check, which is a plain sum.
+  checks = checks_for(digits)
+  var filled = digits
+  filled[gap] = if gap < 6 { (digits[6] - checks[0]).floor_mod(base) } else { checks[gap - 6] }
+  prove every code: Code {
+    if fits(code, digits, gap) { digit_of(code[gap]) == filled[gap] }
+  } by {
+    cases gap
+  }
+
+  prove every code: Code {
+    if fits(code, digits, gap) {
+      every i in 0..length { digit_of(code[i]) == filled[i] }
+    }
+  }
+
+  if checks_for(filled) != filled[6..] { return none }
+  Code(arrays.map(filled, digit => alphabet[digit]))
+}
+
+fn checks_for(digits: Digits) -> [Digit; 3] {
+  [a, b, c, d, e, f, _, _, _] = digits
+  check_digits([a, b, c, d, e, f])
 }

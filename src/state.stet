@@ -7,7 +7,8 @@ import ./rude { is_rude }
 import ./typos { is_typed_with, is_typed_with_one_missing }
 
 // The search for a free code only ends if there is one. A quota takes at most half of the codes,
-// and rude.tests keeps the rude ones under a fifth, so three draws in ten still find one.
+// and state.tests keeps seven in ten that aren't rude and have no twin at all. So whichever codes
+// have been issued, one draw in five still finds one.
 pub type Quota = Int where 0 <= it <= codes.count / 2
 
 pub const max_codes: Quota = 10_000_000
@@ -105,6 +106,12 @@ fn State.is_issued(self, code: Code) -> Bool {
   @issued.find(it => it.code, code) is not none
 }
 
+fn State.is_twin(self, code: Code) -> Bool {
+  claim result == @has_twin_of(code)
+
+  codes.twins_of(code).any(twin => @is_issued(twin))
+}
+
 // Returns the key's code, and picks one first if it has none. Codes are drawn at random, so that
 // one doesn't give away the next.
 pub fn State.issue(edit self, key: RequestKey, quota: Quota = max_codes) -> Code fails Full {
@@ -123,11 +130,20 @@ pub fn State.issue(edit self, key: RequestKey, quota: Quota = max_codes) -> Code
     not is_rude(result) and every other: RequestKey { (old self).issued.row(other) != result }
   }
 
+  // Nor is it anybody's twin.
+  claim if succeeds { @has_no_new_twins(old self) } by {
+    prove every other: Code {
+      codes.are_twins(other, result) == codes.are_twins(result, other)
+    } by {
+      codes.twins_are_mutual(other, result)
+    }
+  }
+
   if @code_for(key) is some(code) { return code }
   if @issued.size() >= quota { fail Full {} }
   loop {
     code = codes.from_number(random_id(codes.count))
-    if not @is_issued(code) and not is_rude(code) {
+    if not @is_issued(code) and not is_rude(code) and not @is_twin(code) {
       @issued.insert(key, code)
       return code
     }

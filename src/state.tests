@@ -75,6 +75,18 @@ test "new codes are spread over all the codes, and so are the steps between them
   expect seen.size == 9 * 17 and steps.size > 990
 }
 
+// These stay free until they're issued themselves, so there have to be more than any quota.
+test "seven codes in ten aren't rude and have no twin" {
+  var sampled = 0, usable = 0
+  for number in 0..codes.count by 10_007 {
+    code = codes.from_number(number)
+    sampled += 1
+    if not is_rude(code) and codes.twins_of(code).is_empty() { usable += 1 }
+  }
+
+  expect usable > sampled * 7 / 10
+}
+
 test "at the quota, only new keys are refused" {
   var state = State {}
   first = state.issue("order-1", quota: 1)

@@ -36,3 +36,32 @@ proof fn three_changes_break_a_check(d: [Int; length]) {
 proof fn triangle_inequality(first: Characters, between: Characters, second: Characters) {
   claim distance(first, second) <= distance(first, between) + distance(second, between)
 }
+
+// ## Why `twins_of` finds every twin
+
+spec fn fits(code: Code, digits: Digits, gap: Position) -> Bool {
+  every i in 0..length { i == gap or digit_of(code[i]) == digits[i] }
+}
+
+// The list has only twins, and all of those that come before this step of the search.
+spec fn has_twins_so_far(twins: [Code], code: Code, left_out: Int, gap: Int) -> Bool {
+  (every twin in twins { are_twins(code, twin) }) and every other: Code {
+    every i in 0..length {
+      every j in 0..length {
+        if (i < left_out or (i == left_out and j < gap))
+            and other != code
+            and agree_without(code, i, other, j) {
+          twins.has(other)
+        }
+      }
+    }
+  }
+}
+
+proof fn digits_agree(code: Code, left_out: Position, moved: Digits, other: Code, gap: Position) {
+  require every i in 0..length - 1 {
+    moved[skipping(gap, i)] == digit_of(without(code, left_out, i))
+  }
+
+  claim fits(other, moved, gap) == agree_without(code, left_out, other, gap) by { cases gap }
+}
