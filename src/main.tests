@@ -7,8 +7,17 @@ import server/scenarios {
 
 with scenarios
 
-fn with_server(scenario: fn()) {
-  scenarios.run(main, settings: ["--listen", "127.0.0.1:8090", "--data", "data"], scenario)
+const arguments: [Str] = ["--listen", "127.0.0.1:8090", "--data", "data"]
+
+fn with_server(scenario: fn()) { scenarios.run(main, settings: arguments, scenario) }
+
+// The server starts on data that already has these keys and codes.
+fn with_codes(rows: [(Str, Str)], scenario: fn()) {
+  scenarios.run(main, autostart: false, settings: arguments, () => {
+    state.save_rows(rows)
+    start([])
+    scenario()
+  })
 }
 
 // Sends a datagram, and returns the reply, which is empty if there wasn't one.
@@ -128,6 +137,26 @@ test "a code that was never issued is unknown, even if its checks are right" {
     for typed in ["222223384", "222223385", "", "x".repeat(1_015)] {
       expect send("RESOLVE {typed}\n") == "UNKNOWN {typed}\n"
     }
+  })
+}
+
+test "a hyphen is repaired in a character's place, but not where it hides a missing one" {
+  with_codes([("a", "KM273K62R")], () => {
+    expect send("RESOLVE KM27-3K6R") == "UNKNOWN KM27-3K6R\n"
+    expect send("RESOLVE KM27-K62R") == "REPAIRED KM273K62R KM27-K62R\n"
+  })
+}
+
+test "twins in old data keep their keys and their answers" {
+  with_codes([("a", "4L5X4544M"), ("b", "L5X4544MW")], () => {
+    expect send("ISSUE a") == "CODE 4L5X4544M a\n"
+    expect send("ISSUE b") == "CODE L5X4544MW b\n"
+    for code in ["4L5X4544M", "L5X4544MW"] {
+      expect send("RESOLVE {code}") == "EXACT {code} {code}\n"
+    }
+
+    expect send("RESOLVE L5X4544M ") == "REPAIRED L5X4544MW L5X4544M \n"
+    expect issue("c").size == 9
   })
 }
 

@@ -126,6 +126,13 @@ fn save_row(key: RequestKey, code: Code) {
   database.change(rules.no_caller(), (state, _) => { state.issued.put(key, code) })
 }
 
+// Saves these keys and codes without picking them, so they may be twins, as in old data.
+pub fn save_rows(rows: [(Str, Str)]) {
+  with saved_state.Store = database.open_in("data") {
+    for (key, code) in rows { save_row(RequestKey(key), as_code(code)) }
+  }
+}
+
 test "the store refuses to give a code to a second key" with scenarios {
   with saved_state.Store = database.open_in("data") {
     save_row("a", codes.from_number(1))
