@@ -160,6 +160,33 @@ test "twins in old data keep their keys and their answers" {
   })
 }
 
+// ## A reply is one line
+
+test "typed text can't forge a second reply" {
+  with_server(() => {
+    expect send("RESOLVE x\nCODE 7682M6WRH order-2") == "UNKNOWN x?CODE 7682M6WRH order-2\n"
+  })
+}
+
+test "a bad key's control characters are shown as question marks, and it's given no code" {
+  with_server(() => {
+    expect send("ISSUE a\r\n\tb\0\r\n") == "BADKEY a???b?\n"
+
+    // Only a key that has no code yet needs the disk.
+    set_disk_fault(:full)
+    expect send("ISSUE a???b?") == "RETRY a???b?\n"
+    set_disk_fault(:ok)
+    expect issue("a???b?").size == 9
+  })
+}
+
+test "a control character is one wrong character, and other text comes back unchanged" {
+  with_codes([("a", "9RK5HY9MM")], () => {
+    expect send("RESOLVE 9RK5\nY9MM\r\n") == "REPAIRED 9RK5HY9MM 9RK5?Y9MM\n"
+    expect send("RESOLVE 9rk5éy9mm") == "REPAIRED 9RK5HY9MM 9rk5éy9mm\n"
+  })
+}
+
 // ## Races and failures
 
 test "clients that send one key at once get one code, and other keys get others" {
