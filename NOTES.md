@@ -31,6 +31,8 @@ SPEC.md leaves these open. Each has the answer that the program gives today.
    character out of each can give the same eight. So a code with one character left out never
    resolves to another, wherever spaces or hyphens are put in it. Twins in old data are the only
    exception, and keep their keys and their answers.
+8. Every reply is exactly one line, whatever was sent. Its final LF is its only ASCII control
+   character.
 
 ## Other rules
 - New codes are drawn at random, so one doesn't give away the next. They're too short to be secrets.

@@ -16,6 +16,11 @@ pub spec fn subject_of(datagram: [u8], word: [u8]) -> [u8]? {
   if line == word { [] } else { line.strip_prefix(word + " ") }
 }
 
+// Rule 8. A client that reads by the line can't take part of one reply for another.
+pub spec fn is_one_line(reply: [u8]) -> Bool {
+  reply.ends_with("\n") and every byte in reply[..reply.size - 1] { byte >= 32 and byte != 127 }
+}
+
 spec fn is_key(key: [u8]) -> Bool {
   1 <= key.size <= 255 and is_utf8(key) and every byte in key { byte >= 0x20 and byte != 0x7f }
 }
