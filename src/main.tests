@@ -81,8 +81,9 @@ test "the line's ending isn't part of the key" {
 test "a key is 1 to 255 bytes of text, with no control characters" {
   with_server(() => {
     for key in ["k".repeat(255), "commande n° 7"] { expect issue(key).size == 9 }
-    for key in ["", "k".repeat(256), "a\tb", "a\u{7f}", "a\nISSUE b"] {
-      expect send("ISSUE {key}\n") == "BADKEY {key}\n"
+    for key in ["", "k".repeat(256)] { expect send("ISSUE {key}\n") == "BADKEY {key}\n" }
+    for (key, shown) in [("a\tb", "a?b"), ("a\u{7f}", "a?"), ("a\nISSUE b", "a?ISSUE b")] {
+      expect send("ISSUE {key}\n") == "BADKEY {shown}\n"
     }
 
     expect send("ISSUE") == "BADKEY \n"
@@ -184,6 +185,18 @@ test "a control character is one wrong character, and other text comes back unch
   with_codes([("a", "9RK5HY9MM")], () => {
     expect send("RESOLVE 9RK5\nY9MM\r\n") == "REPAIRED 9RK5HY9MM 9RK5?Y9MM\n"
     expect send("RESOLVE 9rk5éy9mm") == "REPAIRED 9RK5HY9MM 9rk5éy9mm\n"
+  })
+}
+
+test "of all 256 bytes, just the ASCII control characters are replaced" {
+  with_server(() => {
+    every_byte = List.filled_by(256, byte => u8(byte))
+    shown = concat(["?".repeat(32), every_byte[32..127], "?", every_byte[128..]])
+    udp_connect_to("app", 8090)
+    for (verb, word) in [("ISSUE ", "BADKEY "), ("RESOLVE ", "UNKNOWN ")] {
+      expect write_bytes("app", concat([verb, every_byte]), 10s).bytes()
+        == concat([word, shown, "\n"])
+    }
   })
 }
 
@@ -430,10 +443,16 @@ test "the server agrees with a plain map of keys to codes" (actions: Actions) {
         :resolve(key, wrong_at, also_wrong_at, character, is_grouped) => {
           code = model.get(key) else model[0]
           (typed, wrong) = mistype(code, [wrong_at, also_wrong_at], character, is_grouped)
+          shown = if Int(character) is 0..=31 | 127 {
+            typed.replace("{character}", "?")
+          } else {
+            copy typed
+          }
+
           expect send("RESOLVE {typed}\r\n") == match wrong {
-            0 => "EXACT {code} {typed}\n"
-            1 => "REPAIRED {code} {typed}\n"
-            else => "UNKNOWN {typed}\n"
+            0 => "EXACT {code} {shown}\n"
+            1 => "REPAIRED {code} {shown}\n"
+            else => "UNKNOWN {shown}\n"
           }
         }
         :fill_disk | :free_disk => {

@@ -25,20 +25,25 @@ spec fn is_key(key: [u8]) -> Bool {
   1 <= key.size <= 255 and is_utf8(key) and every byte in key { byte >= 0x20 and byte != 0x7f }
 }
 
+// How a reply repeats a key or typed text.
+spec fn shown(subject: [u8]) -> [u8] {
+  subject.map(byte => if byte is 0..=31 | 127 { '?' } else { byte })
+}
+
 spec fn gives_code(reply: [u8], word: [u8], code: Code, subject: [u8]) -> Bool {
-  reply == word + " " + code + " " + subject + "\n"
+  reply == word + " " + code + " " + shown(subject) + "\n"
 }
 
 // Rules 4 and 5. A code is the one that's saved for this very key, and a refusal names its cause.
 pub spec fn answers_issue(reply: [u8], key: [u8]) -> Bool {
   if not is_key(key) {
-    reply == "BADKEY " + key + "\n"
+    reply == "BADKEY " + shown(key) + "\n"
   } else {
     (any code: Code {
       gives_code(reply, "CODE", code, key) and desk.is_saved_for(key, code)
     })
-      or (reply == "FULL " + key + "\n" and desk.save_code failed Full)
-      or (reply == "RETRY " + key + "\n"
+      or (reply == "FULL " + shown(key) + "\n" and desk.save_code failed Full)
+      or (reply == "RETRY " + shown(key) + "\n"
         and (desk.save_code failed error.Error or Saves.begin returned none))
   }
 }
@@ -67,7 +72,7 @@ pub spec fn repairs(reply: [u8], typed: [u8]) -> Bool {
   }
 }
 
-spec fn is_unknown(reply: [u8], typed: [u8]) -> Bool { reply == "UNKNOWN " + typed + "\n" }
+spec fn is_unknown(reply: [u8], typed: [u8]) -> Bool { reply == "UNKNOWN " + shown(typed) + "\n" }
 
 // Rule 3. With two wrong characters, the server admits that it can't tell.
 pub spec fn never_guesses(reply: [u8], typed: [u8]) -> Bool {

@@ -33,13 +33,15 @@ pub fn parse(datagram: [u8]) -> Request? {
 // A reply ends with its request's subject. Datagrams can come late or twice, and a client would
 // otherwise take one order's code for another's.
 pub fn encode(reply: Reply, subject: [u8]) -> List<u8> {
+  // A line break could otherwise pass for the start of another reply.
+  shown = subject.map(byte => if byte < ' ' or byte == 0x7f { '?' } else { byte })
   match reply {
-    :code(code) => concat(["CODE ", code, " ", subject, "\n"])
-    :resolved(:exact(code)) => concat(["EXACT ", code, " ", subject, "\n"])
-    :resolved(:repaired(code)) => concat(["REPAIRED ", code, " ", subject, "\n"])
-    :resolved(:unknown) => concat(["UNKNOWN ", subject, "\n"])
-    :bad_key => concat(["BADKEY ", subject, "\n"])
-    :full => concat(["FULL ", subject, "\n"])
-    :retry => concat(["RETRY ", subject, "\n"])
+    :code(code) => concat(["CODE ", code, " ", shown, "\n"])
+    :resolved(:exact(code)) => concat(["EXACT ", code, " ", shown, "\n"])
+    :resolved(:repaired(code)) => concat(["REPAIRED ", code, " ", shown, "\n"])
+    :resolved(:unknown) => concat(["UNKNOWN ", shown, "\n"])
+    :bad_key => concat(["BADKEY ", shown, "\n"])
+    :full => concat(["FULL ", shown, "\n"])
+    :retry => concat(["RETRY ", shown, "\n"])
   }
 }
