@@ -2,19 +2,9 @@
 // chance, about 120 pairs of them would be twins.
 import exec
 import settings
-import ./client { issue_all, start_server, without }
+import ./client { check_no_twins, issue_all, start_server }
 
 const orders = 200_000
-
-fn check_no_twins(codes: [Text]) {
-  var owners = Map<Text, Int>()
-  for order, code in codes {
-    for at in 0..9 {
-      owner = owners.get_or_insert(without(code, at), order)
-      if owner != order { panic("{code} is a twin of {codes[owner]}") }
-    }
-  }
-}
 
 fn main() {
   port = settings.port("PORT") else panic("PORT isn't set")
