@@ -16,18 +16,30 @@ It prints `ready` once it's listening. Then, in bash:
     ask RESOLVE "O${code:1}"        # REPAIRED 9RK5HY9MM ORK5HY9MM
 
 There's no sign-in, so listen only where your own applications can reach it. The data folder is the
-only record of the codes. Back it up, and after the first run set `DATA_THERE=1`, so that the server
-won't start without it. It will start on an old copy, or on a file that was cut short after a kill,
-and the keys that those lack then get new codes. A million codes with 36-byte keys take about 60 MB
-of memory, and add about two seconds to each start.
+only record of the codes. After the first run set `DATA_THERE=1`, so that the server won't start
+without it. It will start on an old copy, or on a file that was cut short after a kill, and the keys
+that those lack then get new codes. A million codes with 36-byte keys take about 60 MB of memory,
+and add about two seconds to each start.
+
+### Backing it up
+1. Stop the server with SIGTERM, and wait for it to exit with code 0. If it was killed or it
+   crashed, start it and stop it again first.
+2. Copy the whole folder, and check the copy: `cp -a data backup && sync && diff -r data backup`.
+3. Start the server again.
+
+A clean stop records where the data ends, so the server refuses such a backup, with exit code 4, if
+its codes are later cut short. It can't tell that of a copy that was made while it ran, or after a
+kill. To restore, stop the server and replace the whole folder. Codes issued since the backup are
+lost, and may be given to other keys.
 
 ## The protocol
 A request is one datagram of up to 1,024 bytes that begins with the word `ISSUE` or `RESOLVE`, and a
 final LF or CR LF is optional. Anything else gets no reply. If no reply comes, send the request
-again, which is always safe. A reply is one datagram, which ends with the key or the text that was
-sent, and an LF. A datagram can come late or twice, so check that the whole of that field is yours:
-the reply for `order 17` also ends with `17`. Read replies by the datagram, and not by the line. The
-text comes back unchanged, so one with a line break in it could pass for a second reply.
+again, which is always safe. A reply is one datagram of one line, which ends with the key or the
+text that was sent, and an LF. Each ASCII control character in that field (bytes 0 to 31, and 127)
+is shown as one `?`, and all other bytes come back unchanged. The answer is still for what was
+really sent. A datagram can come late or twice, so check that the whole of that field is yours: the
+reply for `order 17` also ends with `17`.
 
 | Request | Reply | Meaning |
 |-|-|-|
@@ -42,17 +54,28 @@ text comes back unchanged, so one with a line break in it could pass for a secon
 Keys are compared byte for byte. A typed code may be in either case, and may be grouped with spaces
 or hyphens, as in `9rk-5hy-9mm`.
 
+Two different codes are *twins* if leaving one character out of each can give the same eight, as
+with `4L5X4544M` and `L5X4544MW`. A new code is never the twin of an issued one. So a code with one
+character left out never reaches another, wherever spaces or hyphens are put in it. It gets
+`UNKNOWN`, or else its own code, as when a hyphen holds the missing character's place.
+
+**Twins that an earlier version issued keep their keys and their answers.** One of those, with a
+character left out and a space or a hyphen put in, can still reach the other. That version made
+about 120 such pairs among 200,000 codes, and twice as many codes have four times as many.
+Trimming what a customer typed before you send it stops a stray space at an end from doing that.
+
 With three or more wrong characters, a typed code can still land on somebody else's: about one
-random string of the alphabet in 800 does, for each million codes issued. A missing or an extra
-character gets `UNKNOWN`, unless the text still counts as nine characters. Then its characters are
-shifted, and it can land on another code too. Eight characters and one space or hyphen count as
-nine, even if the space is at an end, so trim what a customer typed before you send it.
+random string of the alphabet in 800 does, for each million codes issued. So can one with two slips
+of different kinds, such as a missing character and an extra one, or a mistyped separator and a
+hyphen for a character. The text then counts as nine characters, but they're shifted.
 
 ## What's proved
 These are proved of the bytes of the reply, for every datagram that's handled. src/promises.stet has
 their exact terms. The proofs take the store's word for its tables, and for when a change is on
 disk. They leave out a request that panics, runs out of time or memory, or is ended by a shutdown.
 - A request is sent one reply, addressed to its sender. A datagram that isn't one gets none.
+- Every reply is one line, whose final LF is its only ASCII control character. It repeats the key or
+  the text just as described above.
 - `CODE` gives the code that's saved for that very key, byte for byte. A key that has a saved code
   always gets it, even at the quota or while the disk is failing.
 - A key gets `BADKEY` just if it breaks the rule above. It gets `FULL` only if its save was refused
@@ -61,12 +84,15 @@ disk. They leave out a request that panics, runs out of time or memory, or is en
   `UNKNOWN`. That holds in either case, in groups, and for wrong characters of any script. It leaves
   out a mistyped separator, and a space or a hyphen that's typed for a character of a code that has
   separators other than the two between its groups of three.
+- A code with one character left out gets `UNKNOWN` or that very code, unless a twin of it is saved.
+  That holds in either case, and with any number of spaces and hyphens anywhere.
 - Whatever is typed, any reply but `UNKNOWN` gives a saved code that's at most one character from
   the text. That needn't be the code that the customer meant.
 
 These are proved of the saved codes:
 - No change alters or removes a key's code, or gives one code to two keys.
 - The codes of any two keys differ in at least four positions, and use only the alphabet above.
+- No new code is the twin of a saved one, so a code that has no saved twin never gets one.
 - No new code spells a word on the list, in letters or in the digits that look like them.
 - Picking a code refuses a key just if it's new and there are already 10 million.
 
@@ -75,11 +101,21 @@ These are proved of the saved codes:
 - That a new key gets a code when the disk works, and that the store passes on a refusal at the
   quota. That's tested with a quota of one.
 - That the search for a free code ends, and that its draws are spread over all the codes. The quota
-  can't be set above half of the codes, and a sample shows that under a fifth are rude.
+  can't be set above half of the codes, and a sample shows that seven in ten aren't rude and have no
+  twin at all.
+- That twins in old data still open, and that the built server issues no twins among 200,000 codes,
+  many at once and through a kill.
 - That no word has left the rude list, and that the checks are still those of the issued codes.
 - That codes survive kills, power failures and a bad disk, that clients who race get one code for a
   key, and that shutdown and overload behave as NOTES.md says.
 - That a server won't start on data that another is using, or with `DATA_THERE=1` on none.
 
 The store also checks every change as it runs. It refuses one that would alter or remove a code,
-give a code to two keys, or add a rude one.
+give a code to two keys, or add a rude one. It doesn't look for twins, which only the proof
+rules out.
+
+slow/quota.stet has the built server issue all 10 million codes, and checks that none are twins.
+It's too slow for `stet test --scripts`, so run it by hand:
+
+    stet build && stet build slow/quota.stet -o tmp/quota
+    (cd "$(mktemp -d)" && PROGRAM="$OLDPWD/tmp/main" PORT=7700 "$OLDPWD/tmp/quota")

@@ -5,8 +5,8 @@ No bug was found in the code. README.md could mislead a client in four places, a
 
 ### For the owner to decide
 Each of these was seen in the built server. The odds are from about 60,000 tries each with 10
-million codes issued, and fall in step with the number of codes. NOTES.md has the first four as open
-questions.
+million codes issued, and fall in step with the number of codes. The owner has since decided: the first
+two are mended, and the rest stay as they are.
 
 1. **A missing character and one space or hyphen reach another order,** about once in 1,000. With
    `85457MWFM` and `8547MWFM4` issued, `8547MWFM` with a trailing space gets `REPAIRED 8547MWFM4`.
