@@ -147,8 +147,6 @@ pub fn twins_of(code: Code) -> List<Code> {
   digits = arrays.map(code, character => digit_of(character))
   var twins = List<Code>()
   for left_out in 0..length {
-    invariant has_twins_so_far(twins, code, left_out, 0)
-
     for gap in 0..length {
       invariant has_twins_so_far(twins, code, left_out, gap)
 
@@ -196,8 +194,6 @@ fn fill_gap(digits: Digits, gap: Position) -> Code? {
   filled[gap] = if gap < 6 { (digits[6] - checks[0]).floor_mod(base) } else { checks[gap - 6] }
   prove every code: Code {
     if fits(code, digits, gap) { digit_of(code[gap]) == filled[gap] }
-  } by {
-    cases gap
   }
 
   prove every code: Code {

@@ -142,7 +142,6 @@ pub proof fn only_a_twin_is_near(typed: [u8], meant: Code, other: Code) {
     gap = only_separator(points)
     a_separator_is_a_mistake(points, gap, other)
     if is_typed_with(typed, 1, other) and other != meant {
-      prove is_all_but_one(without_separators(all), other, gap)
       prove every left_out in 0..9 {
         if is_all_but_one(without_separators(all), meant, left_out) {
           codes.are_twins(meant, other)

@@ -63,5 +63,5 @@ proof fn digits_agree(code: Code, left_out: Position, moved: Digits, other: Code
     moved[skipping(gap, i)] == digit_of(without(code, left_out, i))
   }
 
-  claim fits(other, moved, gap) == agree_without(code, left_out, other, gap) by { cases gap }
+  claim fits(other, moved, gap) == agree_without(code, left_out, other, gap)
 }

@@ -69,7 +69,6 @@ proof fn the_same_eight_make_twins(
   claim if is_all_but_one(points, first, from_first) { codes.are_twins(first, second) }
 
   if is_all_but_one(points, first, from_first) {
-    prove every i in 0..length { first[i] <= 'Z' and second[i] <= 'Z' }
     prove codes.agree_without(first, from_first, second, from_second)
   }
 }
