@@ -3,8 +3,6 @@
 // codes from being twins, so a new one's twins have to be looked up.
 part proofs/codes
 
-import arrays
-
 // This leaves out the vowels, the look-alikes (0 O Q, 1 I, Z for 2, S for 5, G for 6, B for 8), and
 // the letters that sound like another character (C D P T V like 3, J like K, N like M). Saved codes
 // have to stay valid, so neither this nor the checks can be changed.
@@ -144,7 +142,9 @@ type Position = Int where 0 <= it < length
 pub fn twins_of(code: Code) -> List<Code> {
   claim every other: Code { result.has(other) == are_twins(code, other) }
 
-  digits = arrays.map(code, character => digit_of(character))
+  var digits: Digits = [0; length]
+  for position, character in code { digits[position] = digit_of(character) }
+
   var twins = List<Code>()
   for left_out in 0..length {
     for gap in 0..length {
@@ -203,7 +203,11 @@ fn fill_gap(digits: Digits, gap: Position) -> Code? {
   }
 
   if checks_for(filled) != filled[6..] { return none }
-  Code(arrays.map(filled, digit => alphabet[digit]))
+
+  var characters: Characters = [0; length]
+  for position, digit in filled { characters[position] = alphabet[digit] }
+
+  Code(characters)
 }
 
 fn checks_for(digits: Digits) -> [Digit; 3] {
