@@ -24,7 +24,8 @@ and add about two seconds to each start.
 ### Backing it up
 1. Stop the server with SIGTERM, and wait for it to exit with code 0. If it was killed or it
    crashed, start it and stop it again first.
-2. Copy the whole folder, and check the copy: `cp -a data backup && sync && diff -r data backup`.
+2. Copy the whole folder to a new one, and check the copy:
+   `cp -a data backup && sync && diff -r data backup`.
 3. Start the server again.
 
 A clean stop records where the data ends, so the server refuses such a backup, with exit code 4, if
