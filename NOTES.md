@@ -10,8 +10,9 @@ SPEC.md leaves these open. Each has the answer that the program gives today.
 ## Rules that must always hold
 1. Any two issued codes differ in at least three positions.
 2. A code with one wrong character always resolves to its original.
-3. A misread code doesn't reach somebody else's order: with two wrong characters, the server admits
-   that it can't tell. It never answers with a code that it didn't issue.
+3. A misread code doesn't reach somebody else's order: with two wrong characters, RESOLVE admits
+   that it can't tell, even if they're swapped or blank. The server never answers with a code that
+   it didn't issue.
 4. The same request key gets the same code, even after a restart, and no other key gets that code.
 5. A code is saved before any reply that names it leaves.
 6. A code uses only the unambiguous alphabet, and spells no word on the list of rude words.
@@ -21,17 +22,27 @@ SPEC.md leaves these open. Each has the answer that the program gives today.
    exception, and keep their keys and their answers.
 8. Every reply is exactly one line, whatever was sent. Its final LF is its only ASCII control
    character.
+9. An issued code with any one slip is always suggested, and no other code comes with it, except a
+   twin in old data. The slips are a wrong, missing or extra character, two neighbours swapped, and
+   two blanks.
+10. A suggestion names only codes that fit the text, and that were saved before the reply left. It's
+    a question for the caller, so it never says `EXACT` or `REPAIRED`.
+11. Whenever RESOLVE gives a code for a text, SUGGEST lists that code for the same text.
+12. SUGGEST issues nothing and saves nothing. It works at the quota, and while the disk is failing.
 
 ## Other rules
 - All applications share one set of request keys.
 - New codes are drawn at random, so one doesn't give away the next. They're too short to be secrets.
 - A word that's added to the rude list applies to new codes only.
 - The list has English words only, and also a few numbers, such as 69 and 88.
-- Letters that look like digits aren't read as those digits. An S for a 5 is one wrong character.
-- A space or a hyphen in a character's place is one wrong character, if the code is ungrouped or in
-  three groups of three. In any other grouping, it's a missing character.
+- Letters that look like digits aren't read as those digits. An S for a 5 is one wrong character, and
+  to SUGGEST it's a blank, which may stand for any character.
+- To RESOLVE, a space or a hyphen in a character's place is one wrong character, if the code is
+  ungrouped or in three groups of three. In any other grouping, it's a missing character.
 - A separator between groups isn't one of the code's characters, so rules 2 and 3 count only the
-  nine others. Anything else in its place is an extra character, and `9RK05HY-9MM` gets `UNKNOWN`.
+  nine others. To RESOLVE, anything else in its place is an extra character, and `9RK05HY-9MM` gets
+  `UNKNOWN`.
+- SUGGEST stays quick with 10 million codes, and takes no memory for each code or time to start.
 - At most 500 new codes wait for the disk at once, and more get `RETRY`. Other requests go on.
 - Failed saves are logged at most once in ten seconds.
 - SIGTERM gives the requests in progress four seconds to finish.
