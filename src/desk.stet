@@ -24,6 +24,7 @@ pub fn answer(request: Request) -> Reply {
       issue(RequestKey.of(text) else return :bad_key)
     }
     :resolve => :resolved(database.state().resolve(request.subject))
+    :suggest => :suggested(database.state().suggest(request.subject))
   }
 }
 

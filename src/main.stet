@@ -49,7 +49,8 @@ fn next_datagram(socket: net.Socket) -> tasks.Next<Datagram> {
 fn reply_to(datagram: [u8]) -> List<u8>? {
   spec key = subject_of(datagram, "ISSUE")
   spec typed = subject_of(datagram, "RESOLVE")
-  claim (result is none) == (key is none and typed is none)
+  spec unclear = subject_of(datagram, "SUGGEST")
+  claim (result is none) == (key is none and typed is none and unclear is none)
   claim if result is some(reply) { promises.is_one_line(reply) }
 
   claim if result is some(reply) and key is some(subject) { promises.answers_issue(reply, subject) }

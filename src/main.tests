@@ -161,6 +161,38 @@ test "twins in old data keep their keys and their answers" {
   })
 }
 
+// ## Suggestions
+
+fn with_one_code(scenario: fn()) { with_codes([("a", "9RK5HY9MM")], scenario) }
+
+test "a code that's right, has one wrong character or was pasted is only ever a MAYBE" {
+  with_one_code(() => {
+    for typed in ["9RK5HY9MM", "9RK5HY9MX", "9RK5?Y9MM", "#9rk–5hy–9mm."] {
+      expect send("SUGGEST {typed}") == "MAYBE 9RK5HY9MM {typed}\n"
+    }
+  })
+}
+
+test "nothing is suggested for no text, or for a code that was never issued" {
+  with_one_code(() => {
+    expect send("SUGGEST") == "NOTHING \n"
+    expect send("SUGGEST 4L5X4544M") == "NOTHING 4L5X4544M\n"
+    expect send("SUGGESTS 9RK5HY9M") == ""
+  })
+}
+
+test "SUGGEST has the same line endings and the same largest size as the other requests" {
+  with_one_code(() => {
+    for ending in ["", "\n", "\r\n"] {
+      expect send("SUGGEST 9RK5HY9MM{ending}") == "MAYBE 9RK5HY9MM 9RK5HY9MM\n"
+    }
+
+    longest = "9RK5HY9MM".pad_end(1_024 - "SUGGEST ".size, '.')
+    expect send("SUGGEST {longest}") == "MAYBE 9RK5HY9MM {longest}\n"
+    expect send("SUGGEST {longest}.") == ""
+  })
+}
+
 // ## A reply is one line
 
 test "typed text can't forge a second reply" {
@@ -193,7 +225,11 @@ test "of all 256 bytes, just the ASCII control characters are replaced" {
     every_byte = List.filled_by(256, byte => u8(byte))
     shown = concat(["?".repeat(32), every_byte[32..127], "?", every_byte[128..]])
     udp_connect_to("app", 8090)
-    for (verb, word) in [("ISSUE ", "BADKEY "), ("RESOLVE ", "UNKNOWN ")] {
+    for (verb, word) in [
+      ("ISSUE ", "BADKEY "),
+      ("RESOLVE ", "UNKNOWN "),
+      ("SUGGEST ", "NOTHING "),
+    ] {
       expect write_bytes("app", concat([verb, every_byte]), 10s).bytes()
         == concat([word, shown, "\n"])
     }

@@ -4,7 +4,7 @@ import ./state { Resolution }
 
 pub const max_request_size = 1_024
 
-pub type Verb = issue | resolve
+pub type Verb = issue | resolve | suggest
 
 // The subject is the rest of the line, just as it was sent.
 pub data Request { verb: Verb, subject: List<u8> }
@@ -12,6 +12,7 @@ pub data Request { verb: Verb, subject: List<u8> }
 pub type Reply =
   | code(Code)
   | resolved(Resolution)
+  | suggested(List<Code>)
   | bad_key
   | full   // The quota of codes is used up.
   | retry  // The code may or may not have been saved.
@@ -24,6 +25,7 @@ pub fn parse(datagram: [u8]) -> Request? {
   verb: Verb = match word {
     "ISSUE" => :issue
     "RESOLVE" => :resolve
+    "SUGGEST" => :suggest
     else => return none
   }
 
@@ -40,6 +42,9 @@ pub fn encode(reply: Reply, subject: [u8]) -> List<u8> {
     :resolved(:exact(code)) => concat(["EXACT ", code, " ", shown, "\n"])
     :resolved(:repaired(code)) => concat(["REPAIRED ", code, " ", shown, "\n"])
     :resolved(:unknown) => concat(["UNKNOWN ", shown, "\n"])
+    :suggested([]) => concat(["NOTHING ", shown, "\n"])
+    :suggested(found) =>
+      concat(["MAYBE ", found.map(code => copy code[..]).join(","), " ", shown, "\n"])
     :bad_key => concat(["BADKEY ", shown, "\n"])
     :full => concat(["FULL ", shown, "\n"])
     :retry => concat(["RETRY ", shown, "\n"])

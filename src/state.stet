@@ -4,6 +4,7 @@ import server/saved_state
 import server/store
 import ./codes { Code }
 import ./rude { is_rude }
+import ./slips
 import ./typos { is_typed_with, is_typed_with_one_missing }
 
 // The search for a free code only ends if there is one. A quota takes at most half of the codes,
@@ -187,4 +188,9 @@ pub fn State.resolve(self, typed: [u8]) -> Resolution {
   code = typos.nearest_code(characters) else return :unknown
   if not @is_issued(code) { return :unknown }
   if code == characters { :exact(code) } else { :repaired(code) }
+}
+
+// Finds the issued codes that somebody may have meant.
+pub fn State.suggest(self, typed: [u8]) -> List<Code> {
+  slips.fitting_codes(typed).filter(code => @is_issued(code))
 }
