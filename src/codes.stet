@@ -136,7 +136,7 @@ pub proof fn twins_are_mutual(first: Code, second: Code) {
 // A code's characters, as their places in the alphabet. Those are much quicker to check.
 type Digits = [Digit; length]
 
-type Position = Int where 0 <= it < length
+pub type Position = Int where 0 <= it < length
 
 // Returns every code that's a twin of this one. Seven codes in eight have none.
 pub fn twins_of(code: Code) -> List<Code> {
@@ -164,8 +164,8 @@ pub fn twins_of(code: Code) -> List<Code> {
   twins
 }
 
-// Where the ith of the other eight stands, among all nine.
-fn skipping(skipped: Position, i: Position) -> Int {
+// Where the ith of the other characters stands, among them all.
+pub fn skipping(skipped: Int, i: Position) -> Int {
   if i < skipped { i } else { i + 1 }
 }
 

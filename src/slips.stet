@@ -3,14 +3,20 @@
 import ./codes { Characters, Code, length }
 import ./typos
 
-// Returns every code that fits, issued or not.
+// Returns every code that fits, issued or not, once each and in ASCII order.
 pub fn fitting_codes(typed: [u8]) -> List<Code> {
   characters = read(typed)
-  if characters.size != length { return [] }
+  var found: List<Code> = match characters {
+    [_, _, _, _, _, _, _, _] => put_one_in(characters)
+    [a, b, c, d, e, f, x, y, z] => correct([a, b, c, d, e, f, x, y, z])
+    [_, _, _, _, _, _, _, _, _, _] => take_one_out(characters)
+    else => []
+  }
 
-  var nine: Characters = [0; length]
-  for position, character in characters { nine[position] = character }
-  if typos.nearest_code(nine) is some(code) { [code] } else { [] }
+  // A character that's next to its double is missing, or extra, in either place.
+  found.sort()
+  found.dedup()
+  found
 }
 
 // Returns the characters that count, in upper case.
@@ -18,4 +24,34 @@ fn read(typed: [u8]) -> List<u8> {
   typed
     .filter(byte => byte.is_letter() or byte.is_digit() or byte == '?')
     .map(byte => byte.upper_ascii())
+}
+
+fn put_one_in(eight: [u8]) -> List<Code> {
+  require eight.size == length - 1
+
+  var found = List<Code>()
+  for gap in 0..length {
+    var spread: Characters = [0; length]
+    for i, character in eight { spread[codes.skipping(gap, i)] = character }
+    if typos.correct_at(spread, gap) is some(code) { found.push(code) }
+  }
+
+  found
+}
+
+fn take_one_out(ten: [u8]) -> List<Code> {
+  require ten.size == length + 1
+
+  var found = List<Code>()
+  for extra in 0..length + 1 {
+    var rest: Characters = [0; length]
+    for i in 0..length { rest[i] = ten[codes.skipping(extra, i)] }
+    if Code.of(rest) is some(code) { found.push(code) }
+  }
+
+  found
+}
+
+fn correct(nine: Characters) -> List<Code> {
+  if typos.nearest_code(nine) is some(code) { [code] } else { [] }
 }

@@ -1,7 +1,7 @@
 // Finds the code that a person meant by what they typed.
 part proofs/typos
 
-import ./codes { alphabet, Characters, Code, distance, length }
+import ./codes { alphabet, Characters, Code, distance, length, Position }
 
 // Returns the nine characters that were typed, in upper case, or none if there are more or fewer.
 pub fn read(typed: [u8]) -> Characters? {
@@ -63,17 +63,22 @@ pub fn nearest_code(typed: Characters) -> Code? {
       every done in 0..position { not agree_except_at(code, typed, done) }
     }
 
-    for tried, character in alphabet.bytes {
-      invariant every code: Code {
-        if agree_except_at(code, typed, position) {
-          not alphabet.bytes[..tried].has(code[position])
-        }
-      }
+    if correct_at(typed, position) is some(code) { return code }
+  }
 
-      var candidate = typed
-      candidate[position] = character
-      if Code.of(candidate) is some(code) { return code }
+  none
+}
+
+// Returns the code that has these characters everywhere but at this position, if there is one.
+pub fn correct_at(typed: Characters, position: Position) -> Code? {
+  for tried, character in alphabet.bytes {
+    invariant every code: Code {
+      if agree_except_at(code, typed, position) { not alphabet.bytes[..tried].has(code[position]) }
     }
+
+    var candidate = typed
+    candidate[position] = character
+    if Code.of(candidate) is some(code) { return code }
   }
 
   none

@@ -1,5 +1,3 @@
-type Position = Int where 0 <= it < 9
-
 fn meant_by(typed: [u8]) -> Code? { nearest_code(try read(typed)) }
 
 fn in_threes(characters: Characters, separator: Str) -> List<u8> {
