@@ -182,6 +182,27 @@ test "a code with a character missing or extra is suggested, and still doesn't r
   })
 }
 
+test "a code with two neighbours swapped is suggested, unless it has another slip too" {
+  with_one_code(() => {
+    expect send("SUGGEST 9rk-5yh-9mm") == "MAYBE 9RK5HY9MM 9rk-5yh-9mm\n"
+    expect send("RESOLVE 9rk-5yh-9mm") == "UNKNOWN 9rk-5yh-9mm\n"
+    expect send("SUGGEST 9KR5HY9M") == "NOTHING 9KR5HY9M\n"
+  })
+}
+
+test "two blanks are filled in, but not three, and not two wrong characters" {
+  with_one_code(() => {
+    for typed in ["9RK?HY9?M", "9RKSHY9NM"] {
+      expect send("SUGGEST {typed}") == "MAYBE 9RK5HY9MM {typed}\n"
+      expect send("RESOLVE {typed}") == "UNKNOWN {typed}\n"
+    }
+
+    for typed in ["9RK?H?9?M", "9RKSHY92M", "9RK2HY93M", "?????????"] {
+      expect send("SUGGEST {typed}") == "NOTHING {typed}\n"
+    }
+  })
+}
+
 test "a control character is skipped, though the reply shows it as a blank" {
   with_one_code(() => {
     expect send("SUGGEST 9RK5\nY9MM\r\n") == "MAYBE 9RK5HY9MM 9RK5?Y9MM\n"
