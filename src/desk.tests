@@ -6,5 +6,6 @@ test "at the quota, a new key is told FULL, and the others keep their codes" wit
     expect protocol.encode(issue("b", quota: 1), "b") == "FULL b\n"
     expect issue("a", quota: 1) == :code(code)
     expect database.state().code_for("b") is none
+    expect answer(Request { verb: :suggest, subject: code[1..] }) == :suggested([code])
   }
 }

@@ -335,6 +335,32 @@ test "while the disk is full, new keys are told to retry, and the rest works" {
   })
 }
 
+test "a code isn't suggested until it's on disk" {
+  with_server(() => {
+    set_disk_fault(:slow(2s))
+    state.issue_next("9RK5HY9MM")
+    (code, early) = tasks.all(
+      () => issue("a"),
+      () => {
+        wait(1s)
+        send("SUGGEST 9RK5HY9M", client: "desk")
+      },
+    )
+    expect code == "9RK5HY9MM" and early == "NOTHING 9RK5HY9M\n"
+    expect send("SUGGEST 9RK5HY9M") == "MAYBE 9RK5HY9MM 9RK5HY9M\n"
+  })
+}
+
+test "while the disk is failing, saved codes are suggested, and one that wasn't saved isn't" {
+  with_one_code(() => {
+    set_disk_fault(each(:full, :error))
+    state.issue_next("4L5X4544M")
+    expect send("ISSUE b") == "RETRY b\n"
+    expect send("SUGGEST 9RK5HY9M") == "MAYBE 9RK5HY9MM 9RK5HY9M\n"
+    expect send("SUGGEST 4L5X4544") == "NOTHING 4L5X4544\n"
+  })
+}
+
 test "a run of failed saves is logged once in ten seconds" {
   with_server(() => {
     since = checkpoint()
@@ -364,6 +390,7 @@ test "codes still resolve while new ones pile up behind a stalled disk" {
     })
 
     expect send("RESOLVE {code}") == "EXACT {code} {code}\n"
+    expect send("SUGGEST {code[1..]}") == "MAYBE {code} {code[1..]}\n"
     expect issue("a") == code
     expect send("ISSUE b") == "RETRY b\n"
 
@@ -482,6 +509,7 @@ type Slip = Int where 0 <= it < 9
 type Action =
   | issue(Key)
   | resolve(Key, wrong_at: Slip?, also_wrong_at: Slip?, with_character: Char, is_grouped: Bool)
+  | suggest(Key, left_out: Slip)
   | fill_disk
   | free_disk
   | kill
@@ -537,6 +565,11 @@ test "the server agrees with a plain map of keys to codes" (actions: Actions) {
             1 => "REPAIRED {code} {shown}\n"
             else => "UNKNOWN {shown}\n"
           }
+        }
+        :suggest(key, left_out) => {
+          code = model.get(key) else model[0]
+          typed = "{code[..left_out]}{code[left_out + 1..]}"
+          expect send("SUGGEST {typed}\n") == "MAYBE {code} {typed}\n"
         }
         :fill_disk | :free_disk => {
           is_disk_full = action is :fill_disk

@@ -28,6 +28,12 @@ fn draw_next(code: Code) {
   Random.bytes.answer_next(copy u64(number_of(code)).le_bytes()[..])
 }
 
+// The same for a running server, whose store first draws a seed for the change.
+pub fn issue_next(code: Str) {
+  Random.bytes.answer_next(List.filled(16, u8(0)))
+  draw_next(as_code(code))
+}
+
 test "a code with a character left out doesn't reach an order that came later" {
   (meant, twin, typed) =
     each(("4L5X4544M", "L5X4544MW", "L5X4544M "), ("KM273K62R", "KM27Y3K6R", "KM27-3K6R"))
