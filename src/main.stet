@@ -9,7 +9,8 @@ import net
 import serving
 import system
 import tasks
-import server/saved_state
+import server/saved_state { Database }
+import ./codes { Code }
 import ./desk
 import ./promises { subject_of }
 import ./protocol
@@ -64,6 +65,9 @@ fn reply_to(datagram: [u8]) -> List<u8>? {
     promises.keeps_to_its_order(reply, text)
   }
 
+  claim if result is some(reply) and unclear is some(text) { promises.answers_suggest(reply, text) }
+
+  claim if key is none { Database<State>.change<Code> never called }
   claim if key is none { State.issue never called }
 
   request = try protocol.parse(datagram)

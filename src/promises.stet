@@ -6,6 +6,7 @@ import server/saved_state { Database }
 import ./codes { Code }
 import ./desk
 import ./saves { Saves }
+import ./slips
 import ./state { Full, RequestKey, State }
 import ./typos { is_typed_with, is_typed_with_one_missing }
 
@@ -103,4 +104,31 @@ pub spec fn answers_resolve(reply: [u8], typed: [u8]) -> Bool {
             or (is_typed_with(typed, 1, code) and gives_code(reply, "REPAIRED", code, typed)))
       }
     }
+}
+
+// The codes in order, with a comma between each and the next.
+pub spec fn listed(found: [Code]) -> [u8] {
+  claim every byte in result { byte >= 32 and byte != 127 }
+
+  last = found.last() else return []
+  if found.size == 1 { last[..] } else { listed(found[..found.size - 1]) + "," + last }
+}
+
+spec fn suggests(reply: [u8], found: [Code], typed: [u8]) -> Bool {
+  if found.is_empty() {
+    reply == "NOTHING " + shown(typed) + "\n"
+  } else {
+    reply == "MAYBE " + listed(found) + " " + shown(typed) + "\n"
+  }
+}
+
+// Rules 9 and 10. The reply lists just the saved codes that fit, once each and in ASCII order.
+pub spec fn answers_suggest(reply: [u8], typed: [u8]) -> Bool {
+  any Database<State>.state(_) returned on_disk {
+    any found: List<Code> {
+      suggests(reply, found, typed) and slips.is_in_ascii_order(found) and every code: Code {
+        found.has(code) == (on_disk.has_issued(code) and slips.fits(typed, code))
+      }
+    }
+  }
 }

@@ -1,5 +1,6 @@
 // The requests and replies, each of which is one datagram. README.md lists them.
 import ./codes { Code }
+import ./promises
 import ./state { Resolution }
 
 pub const max_request_size = 1_024
@@ -43,10 +44,15 @@ pub fn encode(reply: Reply, subject: [u8]) -> List<u8> {
     :resolved(:repaired(code)) => concat(["REPAIRED ", code, " ", shown, "\n"])
     :resolved(:unknown) => concat(["UNKNOWN ", shown, "\n"])
     :suggested([]) => concat(["NOTHING ", shown, "\n"])
-    :suggested(found) =>
-      concat(["MAYBE ", found.map(code => copy code[..]).join(","), " ", shown, "\n"])
+    :suggested(found) => concat(["MAYBE ", with_commas(found), " ", shown, "\n"])
     :bad_key => concat(["BADKEY ", shown, "\n"])
     :full => concat(["FULL ", shown, "\n"])
     :retry => concat(["RETRY ", shown, "\n"])
   }
+}
+
+fn with_commas(found: [Code]) -> List<u8> {
+  claim result == promises.listed(found)
+
+  found.map(code => copy code[..]).join(",")
 }

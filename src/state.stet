@@ -192,5 +192,11 @@ pub fn State.resolve(self, typed: [u8]) -> Resolution {
 
 // Finds the issued codes that somebody may have meant.
 pub fn State.suggest(self, typed: [u8]) -> List<Code> {
+  claim every code: Code {
+    result.has(code) == (@has_issued(code) and slips.fits(typed, code))
+  }
+
+  claim slips.is_in_ascii_order(result)
+
   slips.fitting_codes(typed).filter(code => @is_issued(code))
 }

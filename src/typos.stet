@@ -71,6 +71,13 @@ pub fn nearest_code(typed: Characters) -> Code? {
 
 // Returns the code that has these characters everywhere but at this position, if there is one.
 pub fn correct_at(typed: Characters, position: Position) -> Code? {
+  claim if result is some(code) { agree_except_at(code, typed, position) }
+  claim every code: Code {
+    if agree_except_at(code, typed, position) { result == code }
+  } by {
+    if result is some(found) { codes.codes_are_apart(found, code) }
+  }
+
   for tried, character in alphabet.bytes {
     invariant every code: Code {
       if agree_except_at(code, typed, position) { not alphabet.bytes[..tried].has(code[position]) }
@@ -84,7 +91,7 @@ pub fn correct_at(typed: Characters, position: Position) -> Code? {
   none
 }
 
-spec fn agree_except_at(code: Code, typed: Characters, position: Int) -> Bool {
+pub spec fn agree_except_at(code: Code, typed: Characters, position: Int) -> Bool {
   every i in 0..length { i == position or code[i] == typed[i] }
 }
 
