@@ -107,6 +107,17 @@ pub proof fn only_one_is_near(typed: Characters, near: Code, other: Code) {
   triangle_inequality(near, typed, other)
 }
 
+// Two swaps of neighbours change four positions, so the distance alone doesn't rule this out.
+pub proof fn no_code_is_two_swaps_away(first: Code, second: Code, i: Int, j: Int) {
+  require 0 <= i, i + 1 < j < length - 1
+  require first[i] == second[i + 1], first[i + 1] == second[i]
+  require first[j] == second[j + 1], first[j + 1] == second[j]
+  require every k in 0..length { i <= k <= i + 1 or j <= k <= j + 1 or first[k] == second[k] }
+  claim first == second
+
+  two_swaps_break_a_check(differences(first, second), i, j)
+}
+
 // ## Twins
 
 // The character at this position, once the one at `left_out` is gone.

@@ -10,7 +10,6 @@ import serving
 import system
 import tasks
 import server/saved_state { Database }
-import ./codes { Code }
 import ./desk
 import ./promises { subject_of }
 import ./protocol
@@ -66,8 +65,9 @@ fn reply_to(datagram: [u8]) -> List<u8>? {
   }
 
   claim if result is some(reply) and unclear is some(text) { promises.answers_suggest(reply, text) }
+  claim if result is some(reply) and unclear is some(text) { promises.suggests_alone(reply, text) }
 
-  claim if key is none { Database<State>.change<Code> never called }
+  claim if key is none { Database<State>.change never called }
   claim if key is none { State.issue never called }
 
   request = try protocol.parse(datagram)

@@ -132,3 +132,14 @@ pub spec fn answers_suggest(reply: [u8], typed: [u8]) -> Bool {
     }
   }
 }
+
+// Rule 9. A saved code with one slip is suggested with no other, unless it has a twin that's saved.
+pub spec fn suggests_alone(reply: [u8], typed: [u8]) -> Bool {
+  any Database<State>.state(_) returned on_disk {
+    every meant: Code {
+      if on_disk.has_issued(meant) and slips.fits(typed, meant) and not on_disk.has_twin_of(meant) {
+        gives_code(reply, "MAYBE", meant, typed)
+      }
+    }
+  }
+}

@@ -1,5 +1,7 @@
 // Finds the codes that fit a text with one slip in it. These are only ever suggested, so this
 // allows far more than typos.stet, whose answers open an order.
+part proofs/slips
+
 import ./codes { alphabet, Characters, Code, length }
 import ./typos
 
@@ -220,5 +222,23 @@ spec fn is_blank_at(text: [u8], code: Code, first: Int, second: Int) -> Bool {
 spec fn has_two_blanks(text: [u8], code: Code) -> Bool {
   any first in 0..9 {
     any second in 0..9 { is_blank_at(text, code, first, second) }
+  }
+}
+
+// However the two came to fit, even by slips of different kinds.
+pub proof fn only_twins_fit_together(typed: [u8], first: Code, second: Code) {
+  claim if fits(typed, first) and fits(typed, second) {
+    first == second or codes.are_twins(first, second)
+  }
+
+  text = counted(typed)
+  if fits(typed, first) and fits(typed, second) and first != second {
+    if text.size == 8 {
+      one_missing_makes_twins(text, first, second)
+    } else if text.size == 10 {
+      one_extra_makes_twins(text, first, second)
+    } else {
+      nine_fit_one_code(text, first, second)
+    }
   }
 }

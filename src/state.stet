@@ -198,5 +198,19 @@ pub fn State.suggest(self, typed: [u8]) -> List<Code> {
 
   claim slips.is_in_ascii_order(result)
 
+  // **Nobody else's order.** With one slip, only a twin can come with the code that was meant.
+  claim every meant: Code {
+    if @has_issued(meant) and slips.fits(typed, meant) and not @has_twin_of(meant) {
+      result == [meant]
+    }
+  } by {
+    prove every other in result { other == meant } by {
+      slips.only_twins_fit_together(typed, meant, other)
+    }
+
+    prove result.has(meant)
+    if result.size > 1 { prove result[0] == meant and result[1] == meant }
+  }
+
   slips.fitting_codes(typed).filter(code => @is_issued(code))
 }

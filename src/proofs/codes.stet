@@ -33,6 +33,21 @@ proof fn three_changes_break_a_check(d: [Int; length]) {
   claim every i in 0..length { d[i] == 0 }
 }
 
+proof fn two_swaps_break_a_check(d: [Int; length], i: Int, j: Int) {
+  require every k in 0..length { -base < d[k] < base }
+  require (d[0] + d[1] + d[2] + d[3] + d[4] + d[5] - d[6]) % base == 0
+  require (d[0] + 2 * d[1] + 3 * d[2] + 4 * d[3] + 5 * d[4] + 6 * d[5] - d[7]) % base == 0
+  require (d[0] + 4 * d[1] + 9 * d[2] + 16 * d[3] + 25 * d[4] + 36 * d[5] - d[8]) % base == 0
+  require 0 <= i, i + 1 < j < length - 1, d[i] == -d[i + 1], d[j] == -d[j + 1]
+  require every k in 0..length { i <= k <= i + 1 or j <= k <= j + 1 or d[k] == 0 }
+  claim every k in 0..length { d[k] == 0 }
+
+  prove d[i] == 0 and d[j] == 0 by {
+    cases i
+    cases j
+  }
+}
+
 proof fn triangle_inequality(first: Characters, between: Characters, second: Characters) {
   claim distance(first, second) <= distance(first, between) + distance(second, between)
 }
