@@ -242,3 +242,15 @@ pub proof fn only_twins_fit_together(typed: [u8], first: Code, second: Code) {
     }
   }
 }
+
+// The two ways of reading a text differ, but one wrong character is a slip whether or not it
+// counts.
+pub proof fn a_typo_is_a_slip(typed: [u8], code: Code) {
+  require typos.is_typed_with(typed, 0, code) or typos.is_typed_with(typed, 1, code)
+  claim fits(typed, code)
+
+  all = typos.characters_in(typed)
+  decoding_keeps_what_counts(typed)
+  ungrouping_keeps_what_counts(all)
+  one_typo_is_wrong_or_missing(typos.ungrouped(all), counted(typed), code)
+}

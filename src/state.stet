@@ -214,3 +214,10 @@ pub fn State.suggest(self, typed: [u8]) -> List<Code> {
 
   slips.fitting_codes(typed).filter(code => @is_issued(code))
 }
+
+pub proof fn what_resolves_is_suggested(state: State, typed: [u8]) {
+  // **The two agree.** Whenever RESOLVE gives a code for a text, SUGGEST lists that code.
+  claim if state.resolve(typed) is :exact(code) | :repaired(code) { state.suggest(typed).has(code) }
+
+  if state.resolve(typed) is :exact(code) | :repaired(code) { slips.a_typo_is_a_slip(typed, code) }
+}

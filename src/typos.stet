@@ -98,14 +98,14 @@ pub spec fn agree_except_at(code: Code, typed: Characters, position: Int) -> Boo
 // ## What the claims mean by a wrong character
 
 // The code points of the text. Bytes that aren't UTF-8 count as U+FFFD.
-spec fn characters_in(typed: [u8]) -> [Int] { utf8_chars(typed.utf8_lossy()) }
+pub spec fn characters_in(typed: [u8]) -> [Int] { utf8_chars(typed.utf8_lossy()) }
 
 spec fn is_separator(point: Int) -> Bool { point == ' ' or point == '-' }
 
-spec fn without_separators(all: [Int]) -> [Int] { all.filter(point => not is_separator(point)) }
+pub spec fn without_separators(all: [Int]) -> [Int] { all.filter(point => not is_separator(point)) }
 
 // The characters that stand for a code's, without the separators between groups.
-spec fn ungrouped(all: [Int]) -> [Int] {
+pub spec fn ungrouped(all: [Int]) -> [Int] {
   if all.size == 9 { return all }
   if all.size == 11 and is_separator(all[3]) and is_separator(all[7]) {
     return all[..3] + all[4..7] + all[8..]
@@ -116,7 +116,7 @@ spec fn ungrouped(all: [Int]) -> [Int] {
 
 pub spec fn has_nine_characters(typed: [u8]) -> Bool { ungrouped(characters_in(typed)).size == 9 }
 
-spec fn is_right(point: Int, meant: u8) -> Bool {
+pub spec fn is_right(point: Int, meant: u8) -> Bool {
   point == meant or ('A' <= meant <= 'Z' and point == meant + 32)
 }
 

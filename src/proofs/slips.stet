@@ -1,4 +1,4 @@
-// Why only twins fit the same text.
+// Why only twins fit the same text, and why the code that a text resolves to fits it.
 part of slips
 
 proof fn one_missing_makes_twins(text: [u8], first: Code, second: Code) {
@@ -108,5 +108,111 @@ proof fn two_swaps_give_one_code(text: [u8], first: Code, i: Int, second: Code, 
   } else {
     prove codes.distance(first, second) <= 3
     codes.codes_are_apart(first, second)
+  }
+}
+
+// ## Why a typo is a slip
+
+// As `counted`, but of a text's code points.
+spec fn counted_points(points: [Int]) -> [u8] {
+  points.filter(point => counts(point)).map(point => upper(point))
+}
+
+spec fn upper(point: Int) -> u8 {
+  if point is 'a'..='z' { u8(point - 32) } else if counts(point) { u8(point) } else { 0 }
+}
+
+proof fn counting_joins(first: [Int], second: [Int]) {
+  claim counted_points(first + second) == counted_points(first) + counted_points(second)
+}
+
+proof fn counting_bytes_joins(first: [u8], second: [u8]) {
+  claim counted(first + second) == counted(first) + counted(second)
+}
+
+proof fn only_ascii_counts(bytes: [u8]) {
+  require every byte in bytes { byte >= 128 }
+  claim counted(bytes) == []
+}
+
+// The first character, even a malformed one, counts as its bytes do.
+proof fn one_character_counts_alike(typed: [u8], character: [u8]) {
+  require typed.size > 0
+  require character
+    == if utf8_whole(typed, 0) { typed[..utf8_first_size(typed)] } else { "\u{fffd}".bytes }
+  claim is_utf8(character)
+  claim counted_points(utf8_chars(character)) == counted(typed[..utf8_first_size(typed)])
+
+  size = utf8_first_size(typed)
+  if typed[0] < 128 {
+    prove character == [typed[0]]
+    prove utf8_chars(character) == [Int(typed[0])]
+  } else {
+    only_ascii_counts(typed[..size])
+    prove utf8_whole(character, 0) and utf8_width(character[0]) == character.size
+    prove utf8_chars(character) == [utf8_point(character, 0)]
+    prove utf8_point(character, 0) >= 128
+  }
+}
+
+proof fn decoding_keeps_what_counts(typed: [u8]) {
+  decreases typed.size
+  claim counted_points(typos.characters_in(typed)) == counted(typed)
+
+  if typed.size > 0 {
+    size = utf8_first_size(typed)
+    first = if utf8_whole(typed, 0) { typed[..size] } else { "\u{fffd}".bytes }
+    rest = typed[size..]
+    utf8_lossy_step(typed)
+    one_character_counts_alike(typed, first)
+    utf8_chars_join(first, rest.utf8_lossy())
+    decoding_keeps_what_counts(rest)
+    counting_joins(utf8_chars(first), typos.characters_in(rest))
+    counting_bytes_joins(typed[..size], rest)
+    prove typed == typed[..size] + rest
+  }
+}
+
+proof fn separators_never_count(all: [Int]) {
+  claim counted_points(typos.without_separators(all)) == counted_points(all)
+}
+
+proof fn ungrouping_keeps_what_counts(all: [Int]) {
+  claim counted_points(typos.ungrouped(all)) == counted_points(all)
+
+  typos.ungrouping_drops_only_separators(all)
+  separators_never_count(all)
+  separators_never_count(typos.ungrouped(all))
+}
+
+proof fn all_of_them_count(points: [Int]) {
+  require every point in points { counts(point) }
+  claim counted_points(points) == points.map(point => upper(point))
+}
+
+proof fn one_typo_is_wrong_or_missing(points: [Int], text: [u8], code: Code) {
+  require points.size == 9, text == counted_points(points)
+  require range_list(0, 9).count(i => not typos.is_right(points[i], code[i])) <= 1
+  claim has_at_most_one_wrong(text, code) or has_one_missing(text, code)
+
+  prove every i in 0..9 {
+    if typos.is_right(points[i], code[i]) { counts(points[i]) and upper(points[i]) == code[i] }
+  }
+
+  if points.find_where(point => not counts(point)) is some(at) {
+    prove not typos.is_right(points[at], code[at])
+    prove every i in 0..9 { i == at or typos.is_right(points[i], code[i]) }
+    rest = points[..at] + points[at + 1..]
+    prove points == points[..at] + [points[at]] + points[at + 1..]
+    prove text == counted_points(rest)
+    all_of_them_count(rest)
+    prove is_missing_at(text, code, at)
+  } else {
+    all_of_them_count(points)
+    prove every i in 0..9 {
+      if code[i] != text[i] { not typos.is_right(points[i], code[i]) }
+    }
+
+    prove has_at_most_one_wrong(text, code)
   }
 }

@@ -26,7 +26,7 @@ proof fn mistakes_are_differences(points: [Int], characters: Characters, code: C
   prove every i in 0..length { is_right(points[i], code[i]) == (characters[i] == code[i]) }
 }
 
-proof fn ungrouping_drops_only_separators(all: [Int]) {
+pub proof fn ungrouping_drops_only_separators(all: [Int]) {
   claim without_separators(ungrouped(all)) == without_separators(all)
 
   if all.size == 11 {
