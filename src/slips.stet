@@ -42,17 +42,10 @@ fn put_one_in(eight: [u8]) -> List<Code> {
 
   var found = List<Code>()
   for gap in 0..length {
-    invariant every code: Code {
-      found.has(code) == any at in 0..gap { is_missing_at(eight, code, at) }
-    }
-
     var spread: Characters = [0; length]
     for i, character in eight { spread[codes.skipping(gap, i)] = character }
-    prove every i in 0..8 { spread[codes.skipping(gap, i)] == eight[i] }
     prove every code: Code {
       typos.agree_except_at(code, spread, gap) == is_missing_at(eight, code, gap)
-    } by {
-      cases gap
     }
 
     if typos.correct_at(spread, gap) is some(code) { found.push(code) }

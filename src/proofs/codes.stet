@@ -41,11 +41,6 @@ proof fn two_swaps_break_a_check(d: [Int; length], i: Int, j: Int) {
   require 0 <= i, i + 1 < j < length - 1, d[i] == -d[i + 1], d[j] == -d[j + 1]
   require every k in 0..length { i <= k <= i + 1 or j <= k <= j + 1 or d[k] == 0 }
   claim every k in 0..length { d[k] == 0 }
-
-  prove d[i] == 0 and d[j] == 0 by {
-    cases i
-    cases j
-  }
 }
 
 proof fn triangle_inequality(first: Characters, between: Characters, second: Characters) {

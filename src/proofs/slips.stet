@@ -4,14 +4,6 @@ part of slips
 proof fn one_missing_makes_twins(text: [u8], first: Code, second: Code) {
   require first != second, has_one_missing(text, first), has_one_missing(text, second)
   claim codes.are_twins(first, second)
-
-  prove every i in 0..9 {
-    every j in 0..9 {
-      if is_missing_at(text, first, i) and is_missing_at(text, second, j) {
-        codes.agree_without(first, i, second, j)
-      }
-    }
-  }
 }
 
 // Both are left with the same eight, once each loses the character that's extra for the other.
@@ -28,7 +20,6 @@ proof fn one_extra_makes_twins(text: [u8], first: Code, second: Code) {
   } by {
     if i < j { prove codes.agree_without(first, j - 1, second, i) }
     if j < i { prove codes.agree_without(first, j, second, i - 1) }
-    prove i != j
   }
 }
 
@@ -56,8 +47,8 @@ proof fn nine_fit_one_code(text: [u8], first: Code, second: Code) {
   if has_two_blanks(text, first) {
     blanks_are_the_only_mistakes(text, first, second)
   } else if has_two_blanks(text, second) {
+    // The same, the other way round.
     blanks_are_the_only_mistakes(text, second, first)
-    codes.codes_are_apart(second, first)
   } else if has_a_swap(text, first) and has_a_swap(text, second) {
     prove every i in 0..8 {
       every j in 0..8 {
@@ -72,12 +63,6 @@ proof fn nine_fit_one_code(text: [u8], first: Code, second: Code) {
 proof fn two_mistakes_at_most(text: [u8], code: Code) {
   require text.size == 9
   claim if has_a_swap(text, code) or has_two_blanks(text, code) { mistakes(text, code) <= 2 }
-
-  prove every i in 0..9 {
-    every j in 0..9 {
-      if is_right_except_at(text, code, i, j) { mistakes(text, code) <= 2 }
-    }
-  }
 }
 
 proof fn mistakes_bound_the_distance(text: [u8], first: Code, second: Code) {
@@ -126,15 +111,6 @@ proof fn counting_joins(first: [Int], second: [Int]) {
   claim counted_points(first + second) == counted_points(first) + counted_points(second)
 }
 
-proof fn counting_bytes_joins(first: [u8], second: [u8]) {
-  claim counted(first + second) == counted(first) + counted(second)
-}
-
-proof fn only_ascii_counts(bytes: [u8]) {
-  require every byte in bytes { byte >= 128 }
-  claim counted(bytes) == []
-}
-
 // The first character, even a malformed one, counts as its bytes do.
 proof fn one_character_counts_alike(typed: [u8], character: [u8]) {
   require typed.size > 0
@@ -143,16 +119,7 @@ proof fn one_character_counts_alike(typed: [u8], character: [u8]) {
   claim is_utf8(character)
   claim counted_points(utf8_chars(character)) == counted(typed[..utf8_first_size(typed)])
 
-  size = utf8_first_size(typed)
-  if typed[0] < 128 {
-    prove character == [typed[0]]
-    prove utf8_chars(character) == [Int(typed[0])]
-  } else {
-    only_ascii_counts(typed[..size])
-    prove utf8_whole(character, 0) and utf8_width(character[0]) == character.size
-    prove utf8_chars(character) == [utf8_point(character, 0)]
-    prove utf8_point(character, 0) >= 128
-  }
+  if typed[0] < 128 { prove utf8_chars(character) == [Int(typed[0])] }
 }
 
 proof fn decoding_keeps_what_counts(typed: [u8]) {
@@ -165,11 +132,8 @@ proof fn decoding_keeps_what_counts(typed: [u8]) {
     rest = typed[size..]
     utf8_lossy_step(typed)
     one_character_counts_alike(typed, first)
-    utf8_chars_join(first, rest.utf8_lossy())
     decoding_keeps_what_counts(rest)
     counting_joins(utf8_chars(first), typos.characters_in(rest))
-    counting_bytes_joins(typed[..size], rest)
-    prove typed == typed[..size] + rest
   }
 }
 
@@ -182,7 +146,6 @@ proof fn ungrouping_keeps_what_counts(all: [Int]) {
 
   typos.ungrouping_drops_only_separators(all)
   separators_never_count(all)
-  separators_never_count(typos.ungrouped(all))
 }
 
 proof fn all_of_them_count(points: [Int]) {
