@@ -35,8 +35,8 @@ SPEC.md leaves these open. Each has the answer that the program gives today.
 - New codes are drawn at random, so one doesn't give away the next. They're too short to be secrets.
 - A word that's added to the rude list applies to new codes only.
 - The list has English words only, and also a few numbers, such as 69 and 88.
-- Letters that look like digits aren't read as those digits. An S for a 5 is one wrong character, and
-  to SUGGEST it's a blank, which may stand for any character.
+- Letters that look like digits aren't read as those digits. An S for a 5 is one wrong character,
+  and to SUGGEST it's a blank, which may stand for any character.
 - To RESOLVE, a space or a hyphen in a character's place is one wrong character, if the code is
   ungrouped or in three groups of three. In any other grouping, it's a missing character.
 - A separator between groups isn't one of the code's characters, so rules 2 and 3 count only the

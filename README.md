@@ -1,7 +1,8 @@
 # Readable reference code issuer
 A UDP server that issues short codes for reading aloud, such as `9RK5HY9MM`, and repairs one
-mistyped character. A code is nine characters from `23456789FHKLMRWXY`, of which the last three are
-checks. None spells a word from the list in src/rude.stet, even with digits for letters.
+mistyped character. For other slips, it suggests a code to read back to the caller. A code is nine
+characters from `23456789FHKLMRWXY`, of which the last three are checks. None spells a word from the
+list in src/rude.stet, even with digits for letters.
 
 ## Running it
     stet build
@@ -14,6 +15,7 @@ It prints `ready` once it's listening. Then, in bash:
     ask ISSUE order-1042            # CODE 9RK5HY9MM order-1042, but with a code of your own
     code=$(ask ISSUE order-1042 | cut -d ' ' -f 2)
     ask RESOLVE "O${code:1}"        # REPAIRED 9RK5HY9MM ORK5HY9MM
+    ask SUGGEST "${code:1}"         # MAYBE 9RK5HY9MM RK5HY9MM
 
 There's no sign-in, so listen only where your own applications can reach it. The data folder is the
 only record of the codes. After the first run set `DATA_THERE=1`, so that the server won't start
@@ -34,13 +36,13 @@ kill. To restore, stop the server and replace the whole folder. Codes issued sin
 lost, and may be given to other keys.
 
 ## The protocol
-A request is one datagram of up to 1,024 bytes that begins with the word `ISSUE` or `RESOLVE`, and a
-final LF or CR LF is optional. Anything else gets no reply. If no reply comes, send the request
-again, which is always safe. A reply is one datagram of one line, which ends with the key or the
-text that was sent, and an LF. Each ASCII control character in that field (bytes 0 to 31, and 127)
-is shown as one `?`, and all other bytes come back unchanged. The answer is still for what was
-really sent. A datagram can come late or twice, so check that the whole of that field is yours: the
-reply for `order 17` also ends with `17`.
+A request is one datagram of up to 1,024 bytes that begins with the word `ISSUE`, `RESOLVE` or
+`SUGGEST`, and a final LF or CR LF is optional. Anything else gets no reply. If no reply comes, send
+the request again, which is always safe. A reply is one datagram of one line, which ends with the
+key or the text that was sent, and an LF. Each ASCII control character in that field (bytes 0 to 31,
+and 127) is shown as one `?`, and all other bytes come back unchanged. The answer is still for what
+was really sent. A datagram can come late or twice, so check that the whole of that field is yours:
+the reply for `order 17` also ends with `17`.
 
 | Request | Reply | Meaning |
 |-|-|-|
@@ -51,9 +53,13 @@ reply for `order 17` also ends with `17`.
 | `RESOLVE typed` | `EXACT code typed` | That code was issued. |
 | | `REPAIRED code typed` | One character was wrong, and this is the real code. |
 | | `UNKNOWN typed` | The server can't tell. |
+| `SUGGEST typed` | `MAYBE codes typed` | These issued codes fit. Ask the caller first. |
+| | `NOTHING typed` | No issued code fits. |
 
-Keys are compared byte for byte. A typed code may be in either case, and may be grouped with spaces
-or hyphens, as in `9rk-5hy-9mm`.
+Keys are compared byte for byte.
+
+### Resolving
+A typed code may be in either case, and may be grouped with spaces or hyphens, as in `9rk-5hy-9mm`.
 
 Two different codes are *twins* if leaving one character out of each can give the same eight, as
 with `4L5X4544M` and `L5X4544MW`. A new code is never the twin of an issued one. So a code with one
@@ -70,6 +76,42 @@ random string of the alphabet in 800 does, for each million codes issued. So can
 of different kinds, such as a missing character and an extra one, or a mistyped separator and a
 hyphen for a character. The text then counts as nine characters, but they're shifted.
 
+### Suggesting
+At the desk:
+1. Send `RESOLVE` with what the caller gave. `RESOLVE 9rk-5yh-9mm` gets `UNKNOWN 9rk-5yh-9mm`.
+2. After `UNKNOWN`, send `SUGGEST` with the same text, and a `?` for each character that nobody
+   could make out. `SUGGEST 9rk-5yh-9mm` gets `MAYBE 9RK5HY9MM 9rk-5yh-9mm`.
+3. Read the whole code back to the caller: "Is it 9RK 5HY 9MM?" If there are several, read each.
+4. Open the order only once the caller has confirmed the code. If they don't, or the reply was
+   `NOTHING`, ask them to start again.
+
+Only ASCII letters, in either case, ASCII digits and `?` count. Every other byte is skipped, even a
+control character that the reply shows as `?`. A code fits if the characters that count are one of
+these, and slips aren't combined:
+
+| Slip | The characters | For `9RK5HY9MM` |
+|-|-|-|
+| None, or one wrong | Nine, which differ from the code in one position at most | `9RK5HY9MX` |
+| One missing | Eight: the code with one left out | `9RK5HY9M` |
+| One extra | Ten: the code with one put in | `9RK05HY9MM` |
+| Swapped | Nine: the code with two neighbours changing places | `9RK5YH9MM` |
+| Two blanks | Nine, of which two are blanks and seven are right | `9RK?HY9NM` |
+
+A blank is `?`, or a letter or a digit that codes never use. In the first four rows, it's just a
+wrong or an extra character. `MAYBE` lists each code once, in ASCII order, with commas between them.
+It lists more than one only for twins in old data, as in `MAYBE 4L5X4544M,L5X4544MW L5X4544M`.
+
+**Text with two slips can bring up somebody else's code, so a suggestion must be confirmed before an
+order is opened.** Such a reply looks like any other. These odds were measured with 10 million codes
+and 100,000 tries each. They fall in step with the number of codes, which gives the last column.
+
+| Two slips | With 10 million codes | With a million |
+|-|-|-|
+| Two swaps, or a swap and two blanks | about 1 in 40 | 1 in 400 |
+| A swap, and a wrong or a missing character | about 1 in 80 | 1 in 800 |
+| A missing character, and a wrong or an extra one | about 1 in 130 | 1 in 1,300 |
+| Two wrong characters, or an extra one and a wrong one or a swap | about 1 in 2,000 | 1 in 20,000 |
+
 ## What's proved
 These are proved of the bytes of the reply, for every datagram that's handled. src/promises.stet has
 their exact terms. The proofs take the store's word for its tables, and for when a change is on
@@ -81,14 +123,18 @@ disk. They leave out a request that panics, runs out of time or memory, or is en
   always gets it, even at the quota or while the disk is failing.
 - A key gets `BADKEY` just if it breaks the rule above. It gets `FULL` only if its save was refused
   as full, and `RETRY` only if its save failed or had no place to wait.
-- A saved code gets `EXACT`, and with one wrong character `REPAIRED`. With two, any code gets
-  `UNKNOWN`. That holds in either case, in groups, and for wrong characters of any script. It leaves
-  out a mistyped separator, and a space or a hyphen that's typed for a character of a code that has
-  separators other than the two between its groups of three.
-- A code with one character left out gets `UNKNOWN` or that very code, unless a twin of it is saved.
-  That holds in either case, and with any number of spaces and hyphens anywhere.
-- Whatever is typed, any reply but `UNKNOWN` gives a saved code that's at most one character from
-  the text. That needn't be the code that the customer meant.
+- From `RESOLVE`, a saved code gets `EXACT`, and with one wrong character `REPAIRED`. With two, any
+  code gets `UNKNOWN`. That holds in either case, in groups, and for wrong characters of any script.
+  It leaves out a mistyped separator, and a space or a hyphen that's typed for a character of a code
+  that has separators other than the two between its groups of three.
+- From `RESOLVE`, a code with one character left out gets `UNKNOWN` or that very code, unless a twin
+  of it is saved. That holds in either case, and with any number of spaces and hyphens anywhere.
+- Whatever is typed, any reply to `RESOLVE` but `UNKNOWN` gives a saved code that's at most one
+  character from the text. That needn't be the code that the customer meant.
+- `SUGGEST` gets `MAYBE` with all the saved codes that fit and no others, once each and in ASCII
+  order, or `NOTHING` if there are none.
+- A saved code with one slip is suggested alone, unless a twin of it is saved.
+- Only `ISSUE` changes the saved codes.
 
 These are proved of the saved codes:
 - No change alters or removes a key's code, or gives one code to two keys.
@@ -96,6 +142,8 @@ These are proved of the saved codes:
 - No new code is the twin of a saved one, so a code that has no saved twin never gets one.
 - No new code spells a word on the list, in letters or in the digits that look like them.
 - Picking a code refuses a key just if it's new and there are already 10 million.
+- Two codes fit the same text only if they're twins.
+- Whenever a text resolves to a code, that code is among the suggestions for the same text.
 
 ## What's only tested
 - That datagrams of up to 1,024 bytes get from the socket to the proved code, with their senders.
@@ -106,6 +154,9 @@ These are proved of the saved codes:
   twin at all.
 - That twins in old data still open, and that the built server issues no twins among 200,000 codes,
   many at once and through a kill.
+- That `SUGGEST` gets its reply while the disk is slow or failing, and that the built server finds
+  each kind of slip among 200,000 codes. Its speed was measured by hand: with 10 million codes, a
+  request takes about 30 microseconds of the processor, and a `RESOLVE` about 20.
 - That no word has left the rude list, and that the checks are still those of the issued codes.
 - That codes survive kills, power failures and a bad disk, that clients who race get one code for a
   key, and that shutdown and overload behave as NOTES.md says.
