@@ -2,6 +2,10 @@
 
 ## Open questions
 SPEC.md leaves these open. Each has the answer that the program gives today.
+- **Which code does a key get, if old data has several for it?** An earlier version gave
+  `order-1042` and `ORDER-1042` a code each, and customers may hold either. One code for both would
+  break rule 4, so each saved spelling keeps its own. Any other spelling gets the code of the saved
+  one that's first in byte order, here `ORDER-1042`, since the data doesn't say which is older.
 - **Is three positions apart enough?** It's enough to repair one wrong character, but two wrong
   ones, such as a swapped pair, could then be "repaired" into somebody else's code. So codes are at
   least four positions apart, at the price of one more character.
@@ -14,6 +18,8 @@ SPEC.md leaves these open. Each has the answer that the program gives today.
    that it can't tell, even if they're swapped or blank. The server never answers with a code that
    it didn't issue.
 4. The same request key gets the same code, even after a restart, and no other key gets that code.
+   Keys that differ only in the case of their ASCII letters are spellings of one key, and any other
+   difference makes another key. All spellings get one code, unless old data has several for the key.
 5. A code is saved before any reply that names it leaves.
 6. A code uses only the unambiguous alphabet, and spells no word on the list of rude words.
 7. A new code is never the twin of an issued one. Two different codes are twins if leaving one
@@ -29,6 +35,8 @@ SPEC.md leaves these open. Each has the answer that the program gives today.
     a question for the caller, so it never says `EXACT` or `REPAIRED`.
 11. Whenever RESOLVE gives a code for a text, SUGGEST lists that code for the same text.
 12. SUGGEST issues nothing and saves nothing. It works at the quota, and while the disk is failing.
+13. Changing the case of a key's ASCII letters never gets a new code issued for it, even when the
+    requests arrive at once. It's a repeat, so it works at the quota and while the disk is failing.
 
 ## Other rules
 - All applications share one set of request keys.
