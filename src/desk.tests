@@ -9,3 +9,13 @@ test "at the quota, a new key is told FULL, and the others keep their codes" wit
     expect answer(Request { verb: :suggest, subject: code[1..] }) == :suggested([code])
   }
 }
+
+test "a key in another case uses none of the quota, and gets its code at it" with scenarios {
+  with saved_state.Store = database.open_in("data"), Saves = saves.Tally() {
+    :code(code) = issue("abc", quota: 2) else panic("the first key was refused")
+    expect issue("Abc", quota: 2) == :code(code)
+    expect issue("other", quota: 2) is :code(_)
+    expect issue("ABC", quota: 2) == :code(code)
+    expect protocol.encode(issue("ABD", quota: 2), "ABD") == "FULL ABD\n"
+  }
+}

@@ -41,7 +41,7 @@ test "a key gets the same code every time, even after a power failure" {
     code = issue("order 1")
     expect code.size == 9 and code.bytes.all(character => "23456789FHKLMRWXY".has(character))
     expect issue("order 1", client: "other") == code
-    expect issue("Order 1") != code
+    expect issue("order 2") != code
 
     power_loss()
     start([])
@@ -56,13 +56,13 @@ test "keys that only look alike get different codes" {
       "a",
       "a ",
       " a",
-      "A",
       "a b",
       "a  b",
       "a-b",
       "ab",
       " ",
       "\u{e9}",
+      "\u{c9}",
       "e\u{301}",
       "{long}1",
       "{long}2",
@@ -158,6 +158,87 @@ test "twins in old data keep their keys and their answers" {
 
     expect send("RESOLVE L5X4544M ") == "REPAIRED L5X4544MW L5X4544M \n"
     expect issue("c").size == 9
+  })
+}
+
+// ## Keys in either case
+
+test "a key gets its code in any case, and the reply spells it as the request did" {
+  with_server(() => {
+    code = issue("order-1042")
+    expect send("ISSUE ORDER-1042") == "CODE {code} ORDER-1042\n"
+
+    start([])
+    expect send("ISSUE oRdEr-1042") == "CODE {code} oRdEr-1042\n"
+  })
+}
+
+test "clients that spell a key differently at once, on a slow disk, get one code" {
+  with_server(() => {
+    set_disk_fault(:slow(2s))
+    keys = [
+      each("3f2a9c1e-7b4d-4e0a-9c55-d1e8f6a0b2c7", "3f2a9c1e-7b4d-4e0a-9C55-D1E8F6A0B2C7"),
+      "3F2A9C1E-7B4D-4E0A-9C55-D1E8F6A0B2C7",
+    ]
+    issued = simulate(only: [], () => tasks.map_index(2, i => issue(keys[i], client: "app-{i}")))
+    expect issued[0] == issued[1]
+  })
+}
+
+test "spaces and punctuation tell keys apart" {
+  with_server(() => {
+    keys = ["order-1", "order_1", "order 1", "order-1 ", "a[1]", `a{1}`]
+    expect Set.of(keys.map(key => issue(key))).size == keys.size
+  })
+}
+
+test "the case of a letter outside ASCII tells keys apart" {
+  with_server(() => {
+    code = issue("café")
+    expect issue("CAFé") == code
+    expect issue("CAFÉ") != code
+  })
+}
+
+test "a key that old data has with a capital is found in any case" {
+  with_codes([("Order-7", "9RK5HY9MM")], () => {
+    for key in ["order-7", "ORDER-7", "Order-7"] {
+      expect send("ISSUE {key}") == "CODE 9RK5HY9MM {key}\n"
+    }
+  })
+}
+
+test "spellings that have a code each in old data keep them, and any other gets the first's" {
+  rows = [("order-7", "4L5X4544M"), ("Order-7", "9RK5HY9MM"), ("ORDEr-7", "KM273K62R")]
+  with_codes(each(rows[..], rows.reversed()), () => {
+    for _ in 0..2 {
+      for key in ["ORDER-7", "oRdEr-7"] { expect issue(key) == "KM273K62R" }
+      for (key, code) in rows {
+        expect issue(key) == code
+        expect send("RESOLVE {code}") == "EXACT {code} {code}\n"
+        expect send("SUGGEST {code[1..]}") == "MAYBE {code} {code[1..]}\n"
+      }
+
+      start([])
+    }
+  })
+}
+
+test "while the disk is failing, a key gets its code in another case" {
+  with_server(() => {
+    code = issue(each("abc", "Abc"))
+    set_disk_fault(each(:full, :error))
+    expect send("ISSUE ABD") == "RETRY ABD\n"
+    expect send("ISSUE ABC") == "CODE {code} ABC\n"
+  })
+}
+
+test "the longest key matches in either case, and a longer one is still bad" {
+  with_server(() => {
+    expect issue("k".repeat(255)) == issue("K".repeat(255))
+
+    too_long = "K".repeat(256)
+    expect send("ISSUE {too_long}") == "BADKEY {too_long}\n"
   })
 }
 
@@ -507,7 +588,7 @@ type Key = Int where 0 <= it < 4
 type Slip = Int where 0 <= it < 9
 
 type Action =
-  | issue(Key)
+  | issue(Key, in_capitals: Bool)
   | resolve(Key, wrong_at: Slip?, also_wrong_at: Slip?, with_character: Char, is_grouped: Bool)
   | suggest(Key, left_out: Slip)
   | fill_disk
@@ -537,19 +618,22 @@ fn mistype(code: Str, positions: [Slip?], character: Char, is_grouped: Bool) -> 
 
 test "the server agrees with a plain map of keys to codes" (actions: Actions) {
   with_server(() => {
-    keys = ["a", "a ", "A", "b"]
+    keys = ["a", "a ", "Ab", "b"]
     var model = Map<Key, Text>(), is_disk_full = false
     model[0] = issue(keys[0])
     for action in actions {
       match action {
-        :issue(key) => if model.get(key) is some(code) {
-          expect issue(keys[key]) == code
-        } else if is_disk_full {
-          expect send("ISSUE {keys[key]}\n") == "RETRY {keys[key]}\n"
-        } else {
-          code = issue(keys[key])
-          expect model.all((_, other) => differences(code, other) >= 3)
-          model[key] = code
+        :issue(key, in_capitals) => {
+          spelled = if in_capitals { keys[key].upper_ascii() } else { Text(keys[key]) }
+          if model.get(key) is some(code) {
+            expect issue(spelled) == code
+          } else if is_disk_full {
+            expect send("ISSUE {spelled}\n") == "RETRY {spelled}\n"
+          } else {
+            code = issue(spelled)
+            expect model.all((_, other) => differences(code, other) >= 3)
+            model[key] = code
+          }
         }
         :resolve(key, wrong_at, also_wrong_at, character, is_grouped) => {
           code = model.get(key) else model[0]

@@ -16,14 +16,25 @@ pub const max_codes: Quota = 10_000_000
 
 const max_key_size = 255
 
-// What an application calls its request. Keys are compared byte for byte.
+// What an application calls its request. Those that differ only in the case of their ASCII letters
+// are spellings of one key, which is saved as it was first spelled.
 pub type RequestKey = Text
   where 1 <= it.size <= max_key_size and it.bytes.all(byte => byte >= ' ' and byte != 0x7f)
 
-data Indexes { code: store.Index<codes.Characters> }
+data Indexes {
+  code: store.Index<codes.Characters>,
+
+  // Finds a key that has capitals. The others are found in the table itself, and take no room here.
+  // It isn't unique, since old data may have several spellings of one key.
+  lowercase: store.Index<Text>,
+}
 
 Indexes is store.Indexes<RequestKey, Code> {
-  fn add_keys(edit self, _key: RequestKey, code: Code) { @code.add_unique(code) }
+  fn add_keys(edit self, key: RequestKey, code: Code) {
+    @code.add_unique(code)
+    lowercase = key.lower_ascii()
+    if lowercase != key { @lowercase.add(lowercase) }
+  }
 }
 
 pub type State { issued: store.Table<RequestKey, Code, store.InMemory, Indexes> = store.Table() }
@@ -87,10 +98,13 @@ pub proof fn issued_codes_are_apart(state: State, first: RequestKey, second: Req
 
 pub data Full {}
 
+// Where old data has several spellings of a key, each keeps its own code. Any other spelling gets
+// that of the first in byte order, in which capitals come before small letters.
 pub fn State.code_for(self, key: RequestKey) -> Code? {
-  claim result == @issued.row(key)
-
-  @issued.get(key)
+  if @issued.get(key) is some(code) { return code }
+  lowercase = key.lower_ascii()
+  with_capitals = @issued.all_with_key(it => it.lowercase, lowercase)
+  with_capitals.first()?.value() else @issued.get(RequestKey(lowercase))
 }
 
 pub spec fn State.has_issued(self, code: Code) -> Bool {
