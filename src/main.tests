@@ -378,7 +378,7 @@ test "clients that send one key at once get one code, and other keys get others"
 test "whatever fails, a code that was sent is kept" {
   with_server(() => {
     earlier = issue("earlier")
-    keys = ["a", "a", "b"]
+    keys = ["a", each("a", "A"), "b"]
     replies = simulate(() => tasks.map_index(3, i => send("ISSUE {keys[i]}", client: "app-{i}")))
 
     later = issue("later")
@@ -400,6 +400,28 @@ test "neither a request nor its repeat is answered before the code is on disk" {
     }
 
     expect code_in(send(""), "a") is not none
+  })
+}
+
+test "a repeat in another case isn't answered before the code is on disk" {
+  with_server(() => {
+    set_disk_fault(:slow(2s))
+    for key in ["Ab", "aB"] {
+      udp_connect_to("app-{key}", 8090)
+      expect write_bytes("app-{key}", "ISSUE {key}", 500ms).bytes().is_empty()
+    }
+
+    expect code_in(send("", client: "app-aB"), "aB") == issue("Ab")
+  })
+}
+
+test "a key whose save failed has no code in another case" {
+  with_server(() => {
+    set_disk_fault(:full)
+    for key in ["Ab", "aB", "ab"] { expect send("ISSUE {key}") == "RETRY {key}\n" }
+
+    set_disk_fault(:ok)
+    expect issue("aB") == issue("Ab")
   })
 }
 
