@@ -11,7 +11,7 @@ import ./state { database, Full, max_codes, Quota, RequestKey, State }
 // saved.
 pub spec fn is_saved_for(key: [u8], code: Code) -> Bool {
   (any Database<State>.state(_) returned on_disk {
-    any saved: RequestKey { saved == key and on_disk.code_for(saved) == code }
+    any saved: RequestKey { saved == key and on_disk.is_code_for(saved, code) }
   })
     or ((any Database<State>.change<Code>(_, _, _) returned kept { kept == code })
       and (any State.issue(_, asked, _) returned given { asked == key and given == code }))
@@ -35,7 +35,7 @@ fn issue(key: RequestKey, quota: Quota = max_codes) -> Reply {
 
   // A key that has a code is never refused.
   claim any Database<State>.state(_) returned on_disk {
-    if on_disk.code_for(key) is some(code) { result == :code(code) }
+    if on_disk.has_key(key) { result is :code(code) and on_disk.is_code_for(key, code) }
   }
 
   // Each refusal has its own cause.
@@ -63,7 +63,7 @@ fn issue(key: RequestKey, quota: Quota = max_codes) -> Reply {
 fn save_code(key: RequestKey, quota: Quota) -> Code {
   database.change(rules.no_caller(), (state, _) => {
     // The code is in the state that this change saves.
-    claim if succeeds { state.code_for(key) == result }
+    claim if succeeds { state.is_code_for(key, result) }
 
     state.issue(key, quota)
   })

@@ -26,6 +26,15 @@ spec fn is_key(key: [u8]) -> Bool {
   1 <= key.size <= 255 and is_utf8(key) and every byte in key { byte >= 0x20 and byte != 0x7f }
 }
 
+// Rule 4. Two spellings of one key differ only in the case of their ASCII letters, if at all.
+pub spec fn is_same_key(first: [u8], second: [u8]) -> Bool {
+  first.size == second.size and every i in 0..first.size { capital(first[i]) == capital(second[i]) }
+}
+
+spec fn capital(byte: u8) -> Int {
+  if byte is 'a'..='z' { byte - 32 } else { byte }
+}
+
 // How a reply repeats a key or typed text.
 spec fn shown(subject: [u8]) -> [u8] {
   subject.map(byte => if byte is 0..=31 | 127 { '?' } else { byte })
@@ -35,7 +44,7 @@ spec fn gives_code(reply: [u8], word: [u8], code: Code, subject: [u8]) -> Bool {
   reply == word + " " + code + " " + shown(subject) + "\n"
 }
 
-// Rules 4 and 5. A code is the one that's saved for this very key, and a refusal names its cause.
+// Rules 4 and 5. A code is the one that's saved for this key, and a refusal names its cause.
 pub spec fn answers_issue(reply: [u8], key: [u8]) -> Bool {
   if not is_key(key) {
     reply == "BADKEY " + shown(key) + "\n"
@@ -49,13 +58,16 @@ pub spec fn answers_issue(reply: [u8], key: [u8]) -> Bool {
   }
 }
 
-// Rule 4. A key that has a code gets it, even at the quota or while the disk is failing.
+// Rules 4 and 13. A key that has a code gets it in any case, even at the quota or while the disk is
+// failing.
 pub spec fn repeats_code(reply: [u8], key: [u8]) -> Bool {
   not is_key(key)
     or any Database<State>.state(_) returned on_disk {
       every known: RequestKey {
-        if known == key and on_disk.code_for(known) is some(code) {
-          gives_code(reply, "CODE", code, key)
+        if known == key and on_disk.has_key(known) {
+          any code: Code {
+            on_disk.is_code_for(known, code) and gives_code(reply, "CODE", code, key)
+          }
         }
       }
     }

@@ -3,6 +3,7 @@ import clock { random_id }
 import server/saved_state
 import server/store
 import ./codes { Code }
+import ./promises { is_same_key }
 import ./rude { is_rude }
 import ./slips
 import ./typos { is_typed_with, is_typed_with_one_missing }
@@ -60,6 +61,7 @@ pub State is saved_state.Stored {
 
     if not tx.skips_proof {
       proved require after.has_no_new_twins(before)
+      proved require after.has_no_new_spellings(before)
     }
   }
 }
@@ -81,6 +83,17 @@ spec fn State.has_no_new_twins(self, before: State) -> Bool {
   }
 }
 
+// **One key, one code.** Only old data has two spellings of a key. No change saves a second.
+spec fn State.has_no_new_spellings(self, before: State) -> Bool {
+  every first: RequestKey {
+    every second: RequestKey {
+      if first != second and @has_spelling(first, second) and @issued.row(first) is not none {
+        before.issued.row(first) is not none
+      }
+    }
+  }
+}
+
 pub proof fn new_state_shares_no_code() { claim State {}.shares_no_code() }
 
 pub proof fn issued_codes_are_apart(state: State, first: RequestKey, second: RequestKey) {
@@ -98,9 +111,37 @@ pub proof fn issued_codes_are_apart(state: State, first: RequestKey, second: Req
 
 pub data Full {}
 
+spec fn State.has_spelling(self, key: RequestKey, spelling: RequestKey) -> Bool {
+  is_same_key(key, spelling) and @issued.row(spelling) is not none
+}
+
+// Whether the key is saved, in any case.
+pub spec fn State.has_key(self, key: RequestKey) -> Bool {
+  any spelling: RequestKey { @has_spelling(key, spelling) }
+}
+
+// Whether the code is saved for this very spelling or, if that has none, for another of the key's.
+pub spec fn State.is_code_for(self, key: RequestKey, code: Code) -> Bool {
+  if @issued.row(key) is some(own) { return own == code }
+  any spelling: RequestKey { is_same_key(key, spelling) and @issued.row(spelling) == code }
+}
+
+proof fn spellings_share_their_lowercase(first: RequestKey, second: RequestKey) {
+  claim is_same_key(first, second) == (first.lower_ascii() == second.lower_ascii())
+}
+
 // Where old data has several spellings of a key, each keeps its own code. Any other spelling gets
 // that of the first in byte order, in which capitals come before small letters.
 pub fn State.code_for(self, key: RequestKey) -> Code? {
+  claim (result is not none) == @has_key(key)
+  claim if result is some(code) { @is_code_for(key, code) }
+
+  prove every other: RequestKey {
+    is_same_key(key, other) == (key.lower_ascii() == other.lower_ascii())
+  } by {
+    spellings_share_their_lowercase(key, other)
+  }
+
   if @issued.get(key) is some(code) { return code }
   lowercase = key.lower_ascii()
   with_capitals = @issued.all_with_key(it => it.lowercase, lowercase)
@@ -130,18 +171,17 @@ fn State.is_twin(self, code: Code) -> Bool {
 // Returns the key's code, and picks one first if it has none. Codes are drawn at random, so that
 // one doesn't give away the next.
 pub fn State.issue(edit self, key: RequestKey, quota: Quota = max_codes) -> Code fails Full {
-  spec earlier = (old self).issued.row(key)
+  spec is_new = not (old self).has_key(key)
 
   // **Same key, same code.** Only a new key can be refused, and only at the quota.
-  claim fails == (earlier is none and (old self).issued.size() >= quota)
-  claim if succeeds {
-    @issued.row(key) == result and (earlier is none or earlier == result)
-  }
+  claim fails == (is_new and (old self).issued.size() >= quota)
+  claim if succeeds { @is_code_for(key, result) }
+  claim if not is_new { identical(self, old self) }
 
   claim @issued.differs_only_at(old @issued, key)
 
   // A new code isn't rude, and belongs to nobody else.
-  claim if succeeds and earlier is none {
+  claim if succeeds and is_new {
     not is_rude(result) and every other: RequestKey { (old self).issued.row(other) != result }
   }
 
