@@ -148,6 +148,24 @@ pub fn State.code_for(self, key: RequestKey) -> Code? {
   with_capitals.first()?.value() else @issued.get(RequestKey(lowercase))
 }
 
+pub proof fn spellings_get_one_code(state: State, first: RequestKey, second: RequestKey) {
+  require is_same_key(first, second)
+
+  // **Either case.** Two spellings get the same answer, unless old data has several for the key.
+  claim state.code_for(first) == state.code_for(second) or any one: RequestKey {
+    any other: RequestKey {
+      one != other and state.has_spelling(first, one) and state.has_spelling(first, other)
+    }
+  }
+}
+
+pub proof fn other_keys_get_other_codes(state: State, first: RequestKey, second: RequestKey) {
+  require state.shares_no_code(), not is_same_key(first, second)
+
+  // **Nobody else's code.** Keys that differ in anything but case stay separate.
+  claim if state.code_for(first) is some(code) { state.code_for(second) != code }
+}
+
 pub spec fn State.has_issued(self, code: Code) -> Bool {
   any key: RequestKey { @issued.row(key) == code }
 }
