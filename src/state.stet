@@ -25,16 +25,17 @@ pub type RequestKey = Text
 data Indexes {
   code: store.Index<codes.Characters>,
 
-  // Finds a key that has capitals. The others are found in the table itself, and take no room here.
-  // It isn't unique, since old data may have several spellings of one key.
-  lowercase: store.Index<Text>,
+  // Finds a key that has both capitals and small letters, by its lowercase. An entry doubles a
+  // key's memory, so the others are left to the table itself. It isn't unique, since old data may
+  // have several spellings of one key.
+  mixed_case: store.Index<Text>,
 }
 
 Indexes is store.Indexes<RequestKey, Code> {
   fn add_keys(edit self, key: RequestKey, code: Code) {
     @code.add_unique(code)
     lowercase = key.lower_ascii()
-    if lowercase != key { @lowercase.add(lowercase) }
+    if key != lowercase and key != key.upper_ascii() { @mixed_case.add(lowercase) }
   }
 }
 
@@ -126,8 +127,26 @@ pub spec fn State.is_code_for(self, key: RequestKey, code: Code) -> Bool {
   any spelling: RequestKey { is_same_key(key, spelling) and @issued.row(spelling) == code }
 }
 
-proof fn spellings_share_their_lowercase(first: RequestKey, second: RequestKey) {
+proof fn spellings_agree_in_one_case(first: RequestKey, second: RequestKey) {
   claim is_same_key(first, second) == (first.lower_ascii() == second.lower_ascii())
+  claim is_same_key(first, second) == (first.upper_ascii() == second.upper_ascii())
+}
+
+spec fn is_mixed_case_of(key: RequestKey, lowercase: Str) -> Bool {
+  key.lower_ascii() == lowercase and key != lowercase and key != key.upper_ascii()
+}
+
+fn State.code_in_mixed_case(self, lowercase: Text) -> Code? {
+  claim match result {
+    some(code) => any key: RequestKey {
+      is_mixed_case_of(key, lowercase) and @issued.row(key) == code
+    }
+    none => every key: RequestKey {
+      if is_mixed_case_of(key, lowercase) { @issued.row(key) is none }
+    }
+  }
+
+  @issued.all_with_key(it => it.mixed_case, lowercase).first()?.value()
 }
 
 // Where old data has several spellings of a key, each keeps its own code. Any other spelling gets
@@ -136,16 +155,18 @@ pub fn State.code_for(self, key: RequestKey) -> Code? {
   claim (result is not none) == @has_key(key)
   claim if result is some(code) { @is_code_for(key, code) }
 
+  prove is_same_key(key, key.lower_ascii()) and is_same_key(key, key.upper_ascii())
   prove every other: RequestKey {
     is_same_key(key, other) == (key.lower_ascii() == other.lower_ascii())
+      and is_same_key(key, other) == (key.upper_ascii() == other.upper_ascii())
   } by {
-    spellings_share_their_lowercase(key, other)
+    spellings_agree_in_one_case(key, other)
   }
 
-  if @issued.get(key) is some(code) { return code }
-  lowercase = key.lower_ascii()
-  with_capitals = @issued.all_with_key(it => it.lowercase, lowercase)
-  with_capitals.first()?.value() else @issued.get(RequestKey(lowercase))
+  @issued.get(key)
+    else @issued.get(RequestKey(key.upper_ascii()))
+    else @code_in_mixed_case(key.lower_ascii())
+    else @issued.get(RequestKey(key.lower_ascii()))
 }
 
 pub proof fn spellings_get_one_code(state: State, first: RequestKey, second: RequestKey) {
