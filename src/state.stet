@@ -127,11 +127,6 @@ pub spec fn State.is_code_for(self, key: RequestKey, code: Code) -> Bool {
   any spelling: RequestKey { is_same_key(key, spelling) and @issued.row(spelling) == code }
 }
 
-proof fn spellings_agree_in_one_case(first: RequestKey, second: RequestKey) {
-  claim is_same_key(first, second) == (first.lower_ascii() == second.lower_ascii())
-  claim is_same_key(first, second) == (first.upper_ascii() == second.upper_ascii())
-}
-
 spec fn is_mixed_case_of(key: RequestKey, lowercase: Str) -> Bool {
   key.lower_ascii() == lowercase and key != lowercase and key != key.upper_ascii()
 }
@@ -155,12 +150,9 @@ pub fn State.code_for(self, key: RequestKey) -> Code? {
   claim (result is not none) == @has_key(key)
   claim if result is some(code) { @is_code_for(key, code) }
 
-  prove is_same_key(key, key.lower_ascii()) and is_same_key(key, key.upper_ascii())
   prove every other: RequestKey {
     is_same_key(key, other) == (key.lower_ascii() == other.lower_ascii())
       and is_same_key(key, other) == (key.upper_ascii() == other.upper_ascii())
-  } by {
-    spellings_agree_in_one_case(key, other)
   }
 
   @issued.get(key)
