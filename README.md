@@ -20,8 +20,12 @@ It prints `ready` once it's listening. Then, in bash:
 There's no sign-in, so listen only where your own applications can reach it. The data folder is the
 only record of the codes. After the first run set `DATA_THERE=1`, so that the server won't start
 without it. It will start on an old copy, or on a file that was cut short after a kill, and the keys
-that those lack then get new codes. A million codes with 36-byte keys take about 60 MB of memory,
-and add about two seconds to each start.
+that those lack then get new codes. A million codes with random UUIDs for keys take 90 to 130 MB of
+memory, and add about two seconds to each start.
+
+**Keys that mix capitals and small letters, such as `Order-7`, take about twice the memory:** 245 MB
+for a million of 36 bytes. That includes those that an earlier version saved, so check that there's
+room before you upgrade. A server whose data is over its memory limit may start but answer nothing.
 
 ### Backing it up
 1. Stop the server with SIGTERM, and wait for it to exit with code 0. If it was killed or it
@@ -56,7 +60,15 @@ the reply for `order 17` also ends with `17`.
 | `SUGGEST typed` | `MAYBE codes typed` | These issued codes fit. Ask the caller first. |
 | | `NOTHING typed` | No issued code fits. |
 
-Keys are compared byte for byte.
+### Comparing keys
+Keys that differ only in the case of their ASCII letters, A to Z, are *spellings* of one key. So
+`order-1042` and `ORDER-1042` get one code, even if the key was saved by an earlier version. Asking
+in another case is an ordinary repeat, which issues nothing, and its reply ends with the key as that
+request spelled it. Every other byte counts, so `order-1` isn't `order_1`, and `café` isn't `cafÉ`.
+
+**Spellings that an earlier version gave a code each keep their own codes,** since customers may
+hold any of them. Any other spelling of such a key gets the code of the saved one that's first in
+byte order, where capitals come before small letters.
 
 ### Resolving
 A typed code may be in either case, and may be grouped with spaces or hyphens, as in `9rk-5hy-9mm`.
@@ -119,8 +131,9 @@ disk. They leave out a request that panics, runs out of time or memory, or is en
 - A request is sent one reply, addressed to its sender. A datagram that isn't one gets none.
 - Every reply is one line, whose final LF is its only ASCII control character. It repeats the key or
   the text just as described above.
-- `CODE` gives the code that's saved for that very key, byte for byte. A key that has a saved code
-  always gets it, even at the quota or while the disk is failing.
+- `CODE` gives the code that's saved for that very spelling or, if it has none, for another spelling
+  of the same key. A key that's saved in any case always gets `CODE`, even at the quota or while the
+  disk is failing.
 - A key gets `BADKEY` just if it breaks the rule above. It gets `FULL` only if its save was refused
   as full, and `RETRY` only if its save failed or had no place to wait.
 - From `RESOLVE`, a saved code gets `EXACT`, and with one wrong character `REPAIRED`. With two, any
@@ -138,6 +151,9 @@ disk. They leave out a request that panics, runs out of time or memory, or is en
 
 These are proved of the saved codes:
 - No change alters or removes a key's code, or gives one code to two keys.
+- No change saves a second spelling of a key, so changing a key's case never gets it a new code.
+- All spellings of a key get one code, unless old data has several for it. Keys that differ in
+  anything else never share a code.
 - The codes of any two keys differ in at least four positions, and use only the alphabet above.
 - No new code is the twin of a saved one, so a code that has no saved twin never gets one.
 - No new code spells a word on the list, in letters or in the digits that look like them.
@@ -154,12 +170,14 @@ These are proved of the saved codes:
   twin at all.
 - That twins in old data still open, and that the built server issues no twins among 200,000 codes,
   many at once and through a kill.
+- That old data with several spellings of a key still opens, and that any other spelling always gets
+  the code of the first. Opening data that the earlier build itself wrote was tried by hand.
 - That `SUGGEST` gets its reply while the disk is slow or failing, and that the built server finds
   each kind of slip among 200,000 codes. Its speed was measured by hand: with 10 million codes, a
   request takes about 30 microseconds of the processor, and a `RESOLVE` about 20.
 - That no word has left the rude list, and that the checks are still those of the issued codes.
 - That codes survive kills, power failures and a bad disk, that clients who race get one code for a
-  key, and that shutdown and overload behave as NOTES.md says.
+  key in any case, and that shutdown and overload behave as NOTES.md says.
 - That a server won't start on data that another is using, or with `DATA_THERE=1` on none.
 
 The store also checks every change as it runs. It refuses one that would alter or remove a code,
