@@ -1,5 +1,55 @@
 # Reviews
 
+## 2027-01-07: review after keys in either case
+No bug was found. "The earlier version" below is a build of e176d82, the last commit before that
+ticket.
+
+### For the owner to decide
+Each of these was seen in the built server, and the worst is first.
+
+1. **An upgrade can leave a server that says `ready` and answers nothing.** With `STET_MEMORY=200M`,
+   the earlier version saved 1.3 million keys of 36 bytes, each `Order-` and most of a UUID. It
+   served them in 110 MB, with no warning about memory. On the same data and limit, this version
+   printed `ready` and kept running, but ISSUE of a saved key, RESOLVE and SUGGEST all got no reply.
+   Only the log said why. Nothing was lost, and at 400M it answered again. README.md warns of this,
+   but a supervisor would take the server for healthy. Should it refuse to start instead, or need
+   less memory for such keys?
+2. **Going back to the earlier version changes a key's code for good.** This version gave `order-7`,
+   `ORDER-7` and `Order-7` the code F34F6X67Y. The earlier version opened that data with no warning,
+   and gave `ORDER-7` a new code, 8XXW6KRR3. Back on this version, `ORDER-7` kept the new code, and
+   `Order-7` got it too, though it was never sent to the earlier version. Both codes still belong to
+   the one order. Should the earlier version be kept from opening the data?
+3. **An order that already has two codes keeps both, as the ticket's own example does.** After
+   `ISSUE order-1042` and `ISSUE ORDER-1042` to the earlier version, this one still gives 7LHLLRHKM
+   for the first and 5RX7YRWWY for the second, so that order's email and label can still differ.
+   That's the first open question in NOTES.md. Nothing logs or lists such keys, so the owner can't
+   find the orders.
+4. **An application whose ids depend on case now gets one code for different orders.** The 3,844
+   keys made of `id-` and two base-62 characters got 1,296 codes, with no warning. The ticket asks
+   for this, but for every application at once, so check that none sends base-62 or base-64 ids.
+5. **A missing and a wrong character reach another order, if the text has one hyphen.** `4MXH-5HYL`,
+   for 4MXH5HY8W, got `REPAIRED 4MXH45HYL`. In two groups of four, that happened 37 times in 50,000
+   with 10 million codes. It's the kind of risk that was accepted in items 4 and 5 of the last review.
+
+### What was tried, and held
+- **Old data.** The earlier version saved 36,000 keys, with up to 84 spellings of one, with letters
+  outside ASCII, the bytes next to A to Z, and keys of 255 bytes. After a clean stop or a kill, over
+  100,000 spellings agreed with a plain model through four starts. So did 200,000 spellings of one key.
+- **Races.** Four clients sent the same keys in different cases, through nine kills and three
+  SIGTERMs. Each of 36,585 keys had one code, and no two shared one.
+- **Size.** 10 million keys in mixed case got different codes, and a new key then got `FULL`. After
+  a kill and after a clean stop, 50,000 of them got their codes in four spellings each. That took
+  1.4 GB, and 30 seconds to start.
+- **Typos.** On that store, 80,000 RESOLVEs with up to two wrong characters or one missing, and
+  100,000 SUGGESTs with one slip of each kind, all got the promised answer.
+- **Disk and memory.** While writes failed, `ABC` got the code of `abc`, and `ABD` got `RETRY`. A
+  server that filled its own 64 MB limit still answered for its keys through nine restarts.
+- **Data and datagrams.** A backup reached through a link worked. One that was cut short was refused,
+  as was a second server. Empty, oversized and malformed requests behaved as README.md says.
+- **What's called proved.** Each sentence was read against its claims, and none was false. README.md
+  now says that the proofs don't cover an earlier version's changes, which part of the rule for old
+  spellings is only tested, and that the store doesn't check for a second spelling as it runs.
+
 ## 2027-01-06: independent review
 No bug was found in the code. README.md could mislead a client in four places, and was corrected.
 
