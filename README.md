@@ -132,33 +132,37 @@ disk. They leave out a request that panics, runs out of time or memory, or is en
 - Every reply is one line, whose final LF is its only ASCII control character. It repeats the key or
   the text just as described above.
 - `CODE` gives the code that's saved for that very spelling or, if it has none, for another spelling
-  of the same key. A key that's saved in any case always gets `CODE`, even at the quota or while the
-  disk is failing.
+  of the same key. Once a key is saved, every spelling of it gets `CODE`, even at the quota or while
+  the disk is failing.
 - A key gets `BADKEY` just if it breaks the rule above. It gets `FULL` only if its save was refused
-  as full, and `RETRY` only if its save failed or had no place to wait.
+  as full, and `RETRY` only if its save failed or too many others were waiting for the disk.
 - From `RESOLVE`, a saved code gets `EXACT`, and with one wrong character `REPAIRED`. With two, any
   code gets `UNKNOWN`. That holds in either case, in groups, and for wrong characters of any script.
-  It leaves out a mistyped separator, and a space or a hyphen that's typed for a character of a code
-  that has separators other than the two between its groups of three.
+  A mistyped separator isn't covered. A space or a hyphen in a character's place is covered only if
+  the code is ungrouped or in three groups of three, with no stray space or hyphen.
 - From `RESOLVE`, a code with one character left out gets `UNKNOWN` or that very code, unless a twin
   of it is saved. That holds in either case, and with any number of spaces and hyphens anywhere.
 - Whatever is typed, any reply to `RESOLVE` but `UNKNOWN` gives a saved code that's at most one
-  character from the text. That needn't be the code that the customer meant.
+  character from the text, apart from case and separators. That needn't be the code that the
+  customer meant.
 - `SUGGEST` gets `MAYBE` with all the saved codes that fit and no others, once each and in ASCII
   order, or `NOTHING` if there are none.
 - A saved code with one slip is suggested alone, unless a twin of it is saved.
 - Only `ISSUE` changes the saved codes.
 
-These are proved of the saved codes:
+These are proved of the saved codes, and of the changes that this version makes to them. **Going
+back to an earlier version can break them.** The one before keys matched in either case still opens
+the data, and gives a new code to a spelling that had been sharing one. That spelling then keeps it.
 - No change alters or removes a key's code, or gives one code to two keys.
 - No change saves a second spelling of a key, so changing a key's case never gets it a new code.
-- All spellings of a key get one code, unless old data has several for it. Keys that differ in
-  anything else never share a code.
+- All spellings of a key get one code, unless old data has several for it. Then each saved spelling
+  keeps its own, and any other gets one of those. That it's always the same one is only tested.
+- Keys that differ in anything but the case of their ASCII letters never share a code.
 - The codes of any two keys differ in at least four positions, and use only the alphabet above.
 - No new code is the twin of a saved one, so a code that has no saved twin never gets one.
 - No new code spells a word on the list, in letters or in the digits that look like them.
-- Picking a code refuses a key just if it's new and there are already 10 million.
-- Two codes fit the same text only if they're twins.
+- The quota refuses a key just if it's new and there are already 10 million codes.
+- Two codes fit the same text for `SUGGEST` only if they're twins.
 - Whenever a text resolves to a code, that code is among the suggestions for the same text.
 
 ## What's only tested
@@ -177,12 +181,12 @@ These are proved of the saved codes:
   request takes about 30 microseconds of the processor, and a `RESOLVE` about 20.
 - That no word has left the rude list, and that the checks are still those of the issued codes.
 - That codes survive kills, power failures and a bad disk, that clients who race get one code for a
-  key in any case, and that shutdown and overload behave as NOTES.md says.
+  key however they spell it, and that shutdown and overload behave as NOTES.md says.
 - That a server won't start on data that another is using, or with `DATA_THERE=1` on none.
 
 The store also checks every change as it runs. It refuses one that would alter or remove a code,
-give a code to two keys, or add a rude one. It doesn't look for twins, which only the proof
-rules out.
+give a code to two keys, or add a rude one. It doesn't look for twins or for a second spelling of a
+key, which only the proofs rule out.
 
 slow/quota.stet has the built server issue all 10 million codes, and checks that none are twins.
 It's too slow for `stet test --scripts`, so run it by hand:
