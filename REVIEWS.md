@@ -1,5 +1,59 @@
 # Reviews
 
+## 2027-01-07: second review, of the built server on a bad disk
+One bug was found. It loses no code, and gives no wrong one.
+
+### Bug: on a slow or stalled disk, the server at times answers nothing
+**Input.** Start on empty data, send `ISSUE a`, and stop the server. Start it again with a sync that
+takes 30 seconds:
+
+    strace -f -o /dev/null -e inject=fdatasync:delay_enter=30s:when=1 \
+      tmp/main --listen 127.0.0.1:7700 --data data
+
+Send `ISSUE b` 50 seconds after the start. At 55, 64 and 75 seconds, send `RESOLVE` and `SUGGEST`
+with the code of `a`, and `ISSUE A`.
+
+**Right answer.** `EXACT`, `MAYBE` and `CODE` each time, without waiting for the disk. NOTES.md says
+that while new codes wait for the disk, "other requests go on", and its rules 12 and 13 say that
+SUGGEST and a repeat work while the disk is failing.
+
+**What it did.** It answered all three at 55 seconds. From 60 seconds until the sync ended at 80, it
+answered nothing, so a desk couldn't look up any order.
+- The silence lasts as long as the stall, and was 191 seconds in the longest try. Meanwhile SIGTERM
+  hadn't ended the server after 40 seconds, though earlier in a stall it took 4.4. Holding the sync
+  by seccomp, in place of strace, gave the same silence.
+- A disk that's only slow does it too. With `inject=fsync,fdatasync:delay_enter=1s` and one new key,
+  SUGGEST waited 2 seconds and then 6, from 60 seconds after the start. With 5 seconds a sync and
+  steady new keys, RESOLVE waited 15 and then 30. With 100 ms, no wait was over 0.6.
+- It comes back as the data grows. While 1.8 million long keys were sent in 200 seconds, with 1
+  second for each `fsync`, there were six spells of it, with waits of up to 4 seconds.
+- It didn't happen if no new key had been sent since the start, or in stalls of up to 200 seconds
+  that began after the first minute, with few new keys. A scene with `set_disk_fault(:slow(180s))`
+  didn't show it either.
+
+### For the owner to decide
+1. **Some codes spell offensive words that aren't on the list.** Reading digits as the list does,
+   1.47 million codes had 111 with the slur KYKE (`3KYK3X42H`), 114 with HTLR (`W9H7LRF6L`), 132
+   with SHYT (`2L5HY7K9R`) and 2,062 with MLF (`MM2H2MLF9`). The spec asks only for a list, but a
+   word that's added applies to new codes only, so it's best to add any soon.
+
+### What was tried, and held
+- **Failing calls.** Over 300 runs set a chosen read, write, sync, open, send or receive to fail,
+  and 112 killed the server at a chosen disk call. No code that had been sent was lost or changed,
+  and a server that was still running went on to issue new ones.
+- **Long runs and floods.** Memory stayed level through 5.7 million RESOLVEs and SUGGESTs. On a good
+  disk, RESOLVE never took over 70 ms beside floods of new keys, junk or oversized datagrams.
+- **Pauses and logs.** Three pauses of 40 seconds under load lost nothing. A log that nobody read
+  held up no reply.
+- **Files in use.** With the folder or its data file removed, emptied or overwritten, new keys got
+  `RETRY`. The next start, with `DATA_THERE=1`, refused all but an old copy, as README.md says.
+- **Backups.** After a kill, a start and a clean stop, 150 copies that were cut short, zeroed or had
+  one bit changed were all refused with exit code 4.
+- **Starting.** A second server on the same port with other data was refused. Odd addresses, odd
+  folders and a folder with other files in it were used or refused cleanly.
+
+Not tried: listening on every address, a change of the clock, and a run of more than seven minutes.
+
 ## 2027-01-07: review after keys in either case
 No bug was found. "The earlier version" below is a build of e176d82, the last commit before that
 ticket.
