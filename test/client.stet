@@ -6,25 +6,44 @@ import tasks
 
 const clients = 50
 
+// Each port has a folder of its own, so that a script can run several servers at once.
+pub fn data_folder(port: net.Port) -> Path { "data-{port}" }
+
 pub fn start_server(port: net.Port) -> exec.Child {
   program = Env.get("PROGRAM") else panic("PROGRAM isn't set")
-  command = exec.any_program(program, ["--listen", "127.0.0.1:{port}", "--data", "data"])
+  command = exec.any_program(program, ["--listen", "127.0.0.1:{port}", "--data", "{data_folder(port)}"])
   :started(server) = exec.start(command, exec.Start { output: :pipe, error: :inherit })
     else panic("the server didn't start")
   if Exec.stream(server, :output)?.next() is none { panic("the server didn't get ready") }
   server
 }
 
+// Returns none if no reply comes in that time.
+pub fn ask(port: net.Port, request: Str, timeout: Duration) -> Text? {
+  :ok(socket) = Udp.connect("127.0.0.1", port) else panic("there's no socket")
+  _ = Udp.write(socket, request)
+  var reply = List<u8>()
+  received = tasks.limit_waits(timeout, () => Udp.receive(socket, edit reply, 2_048))
+  if received is :ok(_, _) { reply.utf8_lossy() } else { none }
+}
+
 // Sends the requests from many clients at once, and returns the replies in the same order.
 pub fn ask_all(port: net.Port, requests: [Text]) -> List<Text> {
   tasks.map(requests, max_tasks: clients, request => {
-    :ok(socket) = Udp.connect("127.0.0.1", port) else panic("there's no socket")
-    _ = Udp.write(socket, request)
-    var reply = List<u8>()
-    received = tasks.limit_waits(30s, () => Udp.receive(socket, edit reply, 2_048))
-    if received is not :ok(_, _) { panic("no reply to: {request}") }
-    reply.utf8_lossy()
+    ask(port, request, 30s) else panic("no reply to: {request}")
   })
+}
+
+// Checks that RESOLVE, SUGGEST and a repeat of this saved key are each answered within a second.
+pub fn check_lookups(port: net.Port, key: Str, code: Str) {
+  for (request, expected) in [
+    ("RESOLVE {code}", "EXACT {code} {code}\n"),
+    ("SUGGEST {code}", "MAYBE {code} {code}\n"),
+    ("ISSUE {key.upper_ascii()}", "CODE {code} {key.upper_ascii()}\n"),
+  ] {
+    reply = ask(port, request, 1s) else panic("no reply within a second to: {request}")
+    if reply != expected { panic("{request} got: {reply}") }
+  }
 }
 
 pub fn code_in(reply: Str) -> Text {
