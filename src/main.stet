@@ -99,6 +99,11 @@ fn handle_datagrams(socket: net.Socket) {
 }
 
 fn serve(address: net.Address) {
+  // **Never waits for the disk.** Even a read of the store waits for its lock, which is held during
+  // calls to the disk.
+  claim never uses saved_state.Store
+  claim never uses files
+
   _serving = serving.begin()
   socket = net.listen_udp(address.host, address.port)
   Console.line("ready")
