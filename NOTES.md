@@ -37,6 +37,8 @@ SPEC.md leaves these open. Each has the answer that the program gives today.
 12. SUGGEST issues nothing and saves nothing. It works at the quota, and while the disk is failing.
 13. Changing the case of a key's ASCII letters never gets a new code issued for it, even when the
     requests arrive at once. It's a repeat, so it works at the quota and while the disk is failing.
+14. Once the server has said `ready`, it answers RESOLVE, SUGGEST and repeats without waiting for
+    the disk.
 
 ## Other rules
 - All applications share one set of request keys.
@@ -53,4 +55,5 @@ SPEC.md leaves these open. Each has the answer that the program gives today.
 - SUGGEST stays quick with 10 million codes, and takes no memory for each code or time to start.
 - At most 500 new codes wait for the disk at once, and more get `RETRY`. Other requests go on.
 - Failed saves are logged at most once in ten seconds.
-- SIGTERM gives the requests in progress four seconds to finish.
+- SIGTERM gives the requests in progress four seconds to finish. Then the server exits with code 0,
+  whatever the disk is doing.

@@ -27,9 +27,13 @@ memory, and add about two seconds to each start.
 for a million of 36 bytes. That includes those that an earlier version saved, so check that there's
 room before you upgrade. A server whose data is over its memory limit may start but answer nothing.
 
+RESOLVE, SUGGEST and repeats never wait for the disk, since new codes are saved on another thread.
+Send the log, which is standard error, to a pipe or to another disk. Stet's runtime can write a
+warning from either thread, so a log file on a stalled disk could still hold up replies.
+
 ### Backing it up
-1. Stop the server with SIGTERM, and wait for it to exit with code 0. If it was killed or it
-   crashed, start it and stop it again first.
+1. Stop the server with SIGTERM, and wait for it to exit with code 0. If it was killed, if it
+   crashed, or if a slow disk made it take four seconds to stop, start it and stop it again first.
 2. Copy the whole folder to a new one, and check the copy:
    `cp -a data backup && sync && diff -r data backup`.
 3. Start the server again.
@@ -127,15 +131,20 @@ and 100,000 tries each. They fall in step with the number of codes, which gives 
 ## What's proved
 These are proved of the bytes of the reply, for every datagram that's handled. src/promises.stet has
 their exact terms. The proofs take the store's word for its tables, and for when a change is on
-disk. They leave out a request that panics, runs out of time or memory, or is ended by a shutdown.
-- A request is sent one reply, addressed to its sender. A datagram that isn't one gets none.
+disk. They leave out a request that panics or is ended by a shutdown. Replies are made from a
+snapshot of the codes that are on disk, and here "saved" means in that snapshot.
+- A request is sent one reply, addressed to its sender. A datagram that isn't one gets none. A new
+  key first waits in line, and that it comes out of the line once is only tested.
+- The code that makes and sends replies never uses the store, a file or the log. Only an `ISSUE` of
+  a key that isn't saved joins the line, and any other request is answered straight away.
 - Every reply is one line, whose final LF is its only ASCII control character. It repeats the key or
   the text just as described above.
 - `CODE` gives the code that's saved for that very spelling or, if it has none, for another spelling
   of the same key. Once a key is saved, every spelling of it gets `CODE`, even at the quota or while
   the disk is failing.
-- A key gets `BADKEY` just if it breaks the rule above. It gets `FULL` only if its save was refused
-  as full, and `RETRY` only if its save failed or too many others were waiting for the disk.
+- A key gets `BADKEY` just if it breaks the rule above. One that isn't saved gets `FULL` just if 10
+  million codes are, and otherwise `RETRY`, but only after it has asked for a save or found the
+  line full.
 - From `RESOLVE`, a saved code gets `EXACT`, and with one wrong character `REPAIRED`. With two, any
   code gets `UNKNOWN`. That holds in either case, in groups, and for wrong characters of any script.
   A mistyped separator isn't covered. A space or a hyphen in a character's place is covered only if
@@ -148,7 +157,7 @@ disk. They leave out a request that panics, runs out of time or memory, or is en
 - `SUGGEST` gets `MAYBE` with all the saved codes that fit and no others, once each and in ASCII
   order, or `NOTHING` if there are none.
 - A saved code with one slip is suggested alone, unless a twin of it is saved.
-- Only `ISSUE` changes the saved codes.
+- Only the key of an `ISSUE` is sent to be saved, and nothing else changes the saved codes.
 
 These are proved of the saved codes, and of the changes that this version makes to them. **Going
 back to an earlier version can break them.** The one before keys matched in either case still opens
@@ -167,8 +176,10 @@ the data, and gives a new code to a spelling that had been sharing one. That spe
 
 ## What's only tested
 - That datagrams of up to 1,024 bytes get from the socket to the proved code, with their senders.
-- That a new key gets a code when the disk works, and that the store passes on a refusal at the
-  quota. That's tested with a quota of one.
+- That a new key gets a code when the disk works: it reaches the other thread, and the snapshot is
+  brought up to date before its reply. Reaching the quota is tested with a quota of one or two.
+- That the built server answers within a second while its calls to the disk are stalled, and still
+  stops four seconds after SIGTERM. That test needs strace.
 - That the search for a free code ends, and that its draws are spread over all the codes. The quota
   can't be set above half of the codes, and a sample shows that seven in ten aren't rude and have no
   twin at all.
@@ -176,9 +187,9 @@ the data, and gives a new code to a spelling that had been sharing one. That spe
   many at once and through a kill.
 - That old data with several spellings of a key still opens, and that any other spelling always gets
   the code of the first. Opening data that the earlier build itself wrote was tried by hand.
-- That `SUGGEST` gets its reply while the disk is slow or failing, and that the built server finds
-  each kind of slip among 200,000 codes. Its speed was measured by hand: with 10 million codes, a
-  request takes about 30 microseconds of the processor, and a `RESOLVE` about 20.
+- That the built server's `SUGGEST` finds each kind of slip among 200,000 codes. Its speed was
+  measured by hand: with 10 million codes, a request takes about 30 microseconds of the processor,
+  and a `RESOLVE` about 20.
 - That no word has left the rude list, and that the checks are still those of the issued codes.
 - That codes survive kills, power failures and a bad disk, that clients who race get one code for a
   key however they spell it, and that shutdown and overload behave as NOTES.md says.
@@ -189,7 +200,8 @@ give a code to two keys, or add a rude one. It doesn't look for twins or for a s
 key, which only the proofs rule out.
 
 slow/quota.stet has the built server issue all 10 million codes, and checks that none are twins.
-It's too slow for `stet test --scripts`, so run it by hand:
+slow/slow_disk.stet delays its syncs for a minute and a half, while the store rewrites its files.
+They're too slow for `stet test --scripts`, so run each by hand, as in:
 
     stet build && stet build slow/quota.stet -o tmp/quota
     (cd "$(mktemp -d)" && PROGRAM="$OLDPWD/tmp/main" PORT=7700 "$OLDPWD/tmp/quota")

@@ -4,23 +4,34 @@
 must only panic explicitly
 
 import cli
+import cores
 import error
 import net
 import serving
 import system
 import tasks
+import server/mailbox
 import server/saved_state { Database }
 import ./desk
+import ./line { Datagram, Line, Waiter }
 import ./promises { subject_of }
 import ./protocol
-import ./saves { Saves }
-import ./state { database, State }
+import ./saves { Saver, Snapshot }
+import ./state { database, RequestKey, State }
 
 // Nothing is sent but the replies that the claims below describe.
-claim never uses Udp.reply except [handle_datagram]
+claim never uses Udp.reply except [send_reply]
 claim never uses Udp.send
 
-// How long a shutdown waits for the requests that have begun.
+// **Saved first.** Replies come from the snapshot, which only ever has what's on disk.
+claim never uses Snapshot.set except [saves.update_snapshot]
+
+// Only the keys that have waited in line are saved.
+claim never uses Line.join except [handle_datagram]
+claim never uses saves.request except [handle_batch]
+claim never uses Database.change except [saves.serve_requests]
+
+// How long a shutdown waits for the requests that have begun, and for the store to close.
 const shutdown_timeout = 4s
 
 data Options is cli.Cli {
@@ -28,20 +39,20 @@ data Options is cli.Cli {
   data: cli.File,       // the folder that holds the issued codes
 }
 
-data Datagram { sender: net.Peer, bytes: List<u8> }
-
-// A shutdown ends this wait at once, and leaves the requests that have begun to finish.
-fn next_datagram(socket: net.Socket) -> tasks.Next<Datagram> {
-  var bytes = List<u8>()
-  received = tasks.cancel_when(
-    () => Udp.receive(socket, edit bytes, protocol.max_request_size),
-    () => { _ = Signal.wait_for_term() },
-  )
-  match received {
-    :ok(_, sender) => :ok(Datagram { sender, bytes })
-    :refused | :timed_out => :not_yet
-    :canceled => :done
-    :closed | :malformed => fail error.other("the socket failed")
+// A shutdown ends this wait at once, with none, and leaves the requests that have begun to finish.
+fn next_datagram(socket: net.Socket) -> Datagram? {
+  loop {
+    var bytes = List<u8>()
+    received = tasks.cancel_when(
+      () => Udp.receive(socket, edit bytes, protocol.max_request_size),
+      () => { _ = Signal.wait_for_term() },
+    )
+    match received {
+      :ok(_, sender) => return Datagram { sender, bytes }
+      :refused | :timed_out => {}
+      :canceled => return none
+      :closed | :malformed => fail error.other("the socket failed")
+    }
   }
 }
 
@@ -54,8 +65,6 @@ fn reply_to(datagram: [u8]) -> List<u8>? {
   claim if result is some(reply) { promises.is_one_line(reply) }
 
   claim if result is some(reply) and key is some(subject) { promises.answers_issue(reply, subject) }
-  claim if result is some(reply) and key is some(subject) { promises.repeats_code(reply, subject) }
-  claim before State.issue(_, _, quota) { quota == 10_000_000 }
 
   claim if result is some(reply) and typed is some(text) { promises.repairs(reply, text) }
   claim if result is some(reply) and typed is some(text) { promises.never_guesses(reply, text) }
@@ -67,14 +76,11 @@ fn reply_to(datagram: [u8]) -> List<u8>? {
   claim if result is some(reply) and unclear is some(text) { promises.answers_suggest(reply, text) }
   claim if result is some(reply) and unclear is some(text) { promises.suggests_alone(reply, text) }
 
-  claim if key is none { Database<State>.change never called }
-  claim if key is none { State.issue never called }
-
   request = try protocol.parse(datagram)
   protocol.encode(desk.answer(request), request.subject)
 }
 
-fn handle_datagram(socket: net.Socket, datagram: Datagram) {
+fn send_reply(socket: net.Socket, datagram: Datagram) {
   // The sender gets the reply to its datagram, once, if there is one.
   claim before Udp.reply(_, to, bytes) {
     to == datagram.sender and last reply_to(datagram.bytes) returned some(reply) and bytes == reply
@@ -88,32 +94,82 @@ fn handle_datagram(socket: net.Socket, datagram: Datagram) {
   _ = Udp.reply(socket, datagram.sender, reply)
 }
 
-// Each datagram has a task of its own, so that many new codes can share one sync of the disk.
+fn key_to_save(datagram: [u8]) -> RequestKey? {
+  spec subject = subject_of(datagram, "ISSUE")
+  claim if result is some(key) { subject is some(sent) and sent == key }
+  claim if subject is some(sent) { (result is not none) == promises.needs_code(sent) }
+
+  desk.key_to_save(try protocol.parse(datagram))
+}
+
+// A new key waits in line, if there's room. Anything else is answered at once.
+fn handle_datagram(socket: net.Socket, datagram: Datagram) {
+  claim before Line.join(waiter) {
+    waiter.datagram == datagram and key_to_save(datagram.bytes) returned some(waiter.key)
+  }
+
+  claim before send_reply(_, answered) {
+    answered == datagram and (key_to_save(datagram.bytes) returned none or Line.join returned false)
+  }
+
+  claim send_reply.calls.size == if Line.join returned true { 0 } else { 1 }
+
+  if key_to_save(datagram.bytes) is some(key) and Line.join(Waiter { key, datagram }) { return }
+  send_reply(socket, datagram)
+}
+
+fn handle_batch(socket: net.Socket, batch: [Waiter]) {
+  claim before saves.request(keys) { keys == batch.map(waiter => waiter.key) }
+
+  // Each is answered once, after the save has ended.
+  claim before send_reply(_, answered) {
+    saves.request returned _ and batch.get(send_reply.calls.size)?.datagram == answered
+  }
+
+  claim send_reply.calls.size == batch.size
+
+  saves.request(batch.map(waiter => waiter.key))
+  for waiter in batch { send_reply(socket, waiter.datagram) }
+}
+
 fn handle_datagrams(socket: net.Socket) {
-  tasks.workers(
-    max_tasks: 2 * saves.max_waiting,
-    limits: tasks.request_limits,
-    () => next_datagram(socket),
-    datagram => handle_datagram(socket, datagram),
-  )
+  with Line = line.Waiters() {
+    _ = tasks.all(
+      () => {
+        while next_datagram(socket) is some(datagram) { handle_datagram(socket, datagram) }
+        Line.close()
+      },
+      () => {
+        while line.next_batch() is some(batch) { handle_batch(socket, batch) }
+      },
+    )
+  }
+
+  Saver.close()
+}
+
+// The other core may be stuck in a call to the disk, so this can't wait for it.
+fn limit_shutdown() {
+  if Signal.wait_for_term() is :stop and tasks.sleep(shutdown_timeout) is :woke { tasks.quit(0) }
 }
 
 fn serve(address: net.Address) {
   // **Never waits for the disk.** Even a read of the store waits for its lock, which is held during
-  // calls to the disk.
+  // calls to the disk, and the log may be a file there.
   claim never uses saved_state.Store
   claim never uses files
+  claim never uses Log
 
   _serving = serving.begin()
   socket = net.listen_udp(address.host, address.port)
   Console.line("ready")
-  tasks.cancel_when(
-    () => handle_datagrams(socket),
-    () => {
-      _ = Signal.wait_for_term()
-      _ = tasks.sleep(shutdown_timeout)
-    },
-  )
+  _ = tasks.all(() => handle_datagrams(socket), limit_shutdown)
+}
+
+// Ends the program once the store is closed, unless that's because the other core has failed.
+fn keep_store() {
+  database.upkeep().run(saves.serve_requests)
+  if not tasks.is_canceled() { tasks.quit(0) }
 }
 
 // The exit code is 2 for a bad option, 3 if the data is in use, 4 if it's damaged, and 1 for any
@@ -121,7 +177,9 @@ fn serve(address: net.Address) {
 fn main() {
   system.private_file_modes()  // so that this machine's other users can't read the codes
   options = cli.read<Options>("issuer")
-  with saved_state.Store = database.open_in(options.data.path()), Saves = saves.Tally() {
-    database.upkeep().run(() => serve(options.listen))
+  with saved_state.Store = database.open_in(options.data.path()) {
+    with Snapshot = saves.Latest(), Saver = mailbox.new() {
+      cores.each(2, core => if core == 0 { serve(options.listen) } else { keep_store() })
+    }
   }
 }

@@ -486,7 +486,7 @@ test "codes still resolve while new ones pile up behind a stalled disk" {
     code = issue("a")
     set_disk_fault(:slow(20s))
 
-    // That's 1,200 requests, which is more than the server has tasks for.
+    // That's 1,200 requests, which is more than may wait.
     _ = tasks.map_index(300, i => {
       udp_connect_to("app-{i}", 8090)
       for order in 0..4 { _ = write_bytes("app-{i}", "ISSUE {i}-{order}", 200ms) }

@@ -1,13 +1,10 @@
 // What a client is promised, in terms of the bytes that it sends and gets. main.stet claims this of
 // every reply. The words and limits are README.md's, and are written out again so that a slip in
 // the code can't change them.
-import error
-import server/saved_state { Database }
 import ./codes { Code }
-import ./desk
-import ./saves { Saves }
+import ./saves { Snapshot }
 import ./slips
-import ./state { Full, RequestKey, State }
+import ./state { RequestKey, State }
 import ./typos { is_typed_with, is_typed_with_one_missing }
 
 // Returns the rest of the line, if the datagram begins with this word.
@@ -44,38 +41,43 @@ spec fn gives_code(reply: [u8], word: [u8], code: Code, subject: [u8]) -> Bool {
   reply == word + " " + code + " " + shown(subject) + "\n"
 }
 
-// Rules 4 and 5. A code is the one that's saved for this key, and a refusal names its cause.
+// Rules 4, 5 and 13. A key that has a saved code gets it in any case, even at the quota or while
+// the disk is failing. No other code is given, and a refusal says whether the quota is used up.
 pub spec fn answers_issue(reply: [u8], key: [u8]) -> Bool {
   if not is_key(key) {
     reply == "BADKEY " + shown(key) + "\n"
   } else {
-    (any code: Code {
-      gives_code(reply, "CODE", code, key) and desk.is_saved_for(key, code)
-    })
-      or (reply == "FULL " + shown(key) + "\n" and desk.save_code failed Full)
-      or (reply == "RETRY " + shown(key) + "\n"
-        and (desk.save_code failed error.Error or Saves.begin returned none))
+    any Snapshot.get() returned on_disk {
+      any asked: RequestKey { asked == key and answers_key(reply, asked, on_disk) }
+    }
   }
 }
 
-// Rules 4 and 13. A key that has a code gets it in any case, even at the quota or while the disk is
-// failing.
-pub spec fn repeats_code(reply: [u8], key: [u8]) -> Bool {
-  not is_key(key)
-    or any Database<State>.state(_) returned on_disk {
-      every known: RequestKey {
-        if known == key and on_disk.has_key(known) {
-          any code: Code {
-            on_disk.is_code_for(known, code) and gives_code(reply, "CODE", code, key)
-          }
-        }
+spec fn answers_key(reply: [u8], key: RequestKey, on_disk: State) -> Bool {
+  if on_disk.has_key(key) {
+    any code: Code {
+      on_disk.is_code_for(key, code) and gives_code(reply, "CODE", code, key)
+    }
+  } else if on_disk.is_full(10_000_000) {
+    reply == "FULL " + shown(key) + "\n"
+  } else {
+    reply == "RETRY " + shown(key) + "\n"
+  }
+}
+
+// Only such a key has to wait for the disk.
+pub spec fn needs_code(key: [u8]) -> Bool {
+  is_key(key)
+    and any Snapshot.get() returned on_disk {
+      any asked: RequestKey {
+        asked == key and not on_disk.has_key(asked) and not on_disk.is_full(10_000_000)
       }
     }
 }
 
 // Rule 2. A saved code with at most one wrong character resolves to its original.
 pub spec fn repairs(reply: [u8], typed: [u8]) -> Bool {
-  any Database<State>.state(_) returned on_disk {
+  any Snapshot.get() returned on_disk {
     every code: Code {
       if on_disk.has_issued(code) {
         (if is_typed_with(typed, 0, code) { gives_code(reply, "EXACT", code, typed) })
@@ -97,7 +99,7 @@ pub spec fn never_guesses(reply: [u8], typed: [u8]) -> Bool {
 // Rule 7. A code with a character left out reaches no other, unless it has a twin that's saved.
 // `State.rules` shows that only codes in old data have one.
 pub spec fn keeps_to_its_order(reply: [u8], typed: [u8]) -> Bool {
-  any Database<State>.state(_) returned on_disk {
+  any Snapshot.get() returned on_disk {
     every meant: Code {
       if is_typed_with_one_missing(typed, meant) and not on_disk.has_twin_of(meant) {
         is_unknown(reply, typed) or gives_code(reply, "REPAIRED", meant, typed)
@@ -109,7 +111,7 @@ pub spec fn keeps_to_its_order(reply: [u8], typed: [u8]) -> Bool {
 // Rules 3 and 5. Whatever was typed, any other reply gives a saved code that's that close to it.
 pub spec fn answers_resolve(reply: [u8], typed: [u8]) -> Bool {
   is_unknown(reply, typed)
-    or any Database<State>.state(_) returned on_disk {
+    or any Snapshot.get() returned on_disk {
       any code: Code {
         on_disk.has_issued(code)
           and ((is_typed_with(typed, 0, code) and gives_code(reply, "EXACT", code, typed))
@@ -136,7 +138,7 @@ spec fn suggests(reply: [u8], found: [Code], typed: [u8]) -> Bool {
 
 // Rules 9 and 10. The reply lists just the saved codes that fit, once each and in ASCII order.
 pub spec fn answers_suggest(reply: [u8], typed: [u8]) -> Bool {
-  any Database<State>.state(_) returned on_disk {
+  any Snapshot.get() returned on_disk {
     any found: List<Code> {
       suggests(reply, found, typed) and slips.is_in_ascii_order(found) and every code: Code {
         found.has(code) == (on_disk.has_issued(code) and slips.fits(typed, code))
@@ -147,7 +149,7 @@ pub spec fn answers_suggest(reply: [u8], typed: [u8]) -> Bool {
 
 // Rule 9. A saved code with one slip is suggested with no other, unless it has a twin that's saved.
 pub spec fn suggests_alone(reply: [u8], typed: [u8]) -> Bool {
-  any Database<State>.state(_) returned on_disk {
+  any Snapshot.get() returned on_disk {
     every meant: Code {
       if on_disk.has_issued(meant) and slips.fits(typed, meant) and not on_disk.has_twin_of(meant) {
         gives_code(reply, "MAYBE", meant, typed)

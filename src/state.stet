@@ -199,6 +199,8 @@ fn State.is_twin(self, code: Code) -> Bool {
   codes.twins_of(code).any(twin => @is_issued(twin))
 }
 
+pub fn State.is_full(self, quota: Quota) -> Bool { @issued.size() >= quota }
+
 // Returns the key's code, and picks one first if it has none. Codes are drawn at random, so that
 // one doesn't give away the next.
 pub fn State.issue(edit self, key: RequestKey, quota: Quota = max_codes) -> Code fails Full {
@@ -226,13 +228,37 @@ pub fn State.issue(edit self, key: RequestKey, quota: Quota = max_codes) -> Code
   }
 
   if @code_for(key) is some(code) { return code }
-  if @issued.size() >= quota { fail Full {} }
+  if @is_full(quota) { fail Full {} }
   loop {
     code = codes.from_number(random_id(codes.count))
     if not @is_issued(code) and not is_rude(code) and not @is_twin(code) {
       @issued.insert(key, code)
       return code
     }
+  }
+}
+
+spec fn State.only_adds_polite_codes(self, before: State) -> Bool {
+  every key: RequestKey {
+    match (before.issued.row(key), @issued.row(key)) {
+      (some(code), now) => now == code
+      (none, some(code)) => not is_rude(code)
+      (none, none) => true
+    }
+  }
+}
+
+// Gives each key a code, as far as the quota allows.
+pub fn State.issue_all(edit self, keys: [RequestKey], quota: Quota) {
+  claim @is_full(quota) or every key in keys { @has_key(key) }
+  claim @only_adds_polite_codes(old self)
+  claim before State.issue(_, asked, limit) { keys.has(asked) and limit == quota }
+
+  for done, key in keys {
+    invariant every earlier in keys[..done] { @has_key(earlier) }
+    invariant @only_adds_polite_codes(old self)
+
+    _ = @issue(key, quota) catch Full(_) { return }
   }
 }
 

@@ -11,7 +11,8 @@ pub fn data_folder(port: net.Port) -> Path { "data-{port}" }
 
 pub fn start_server(port: net.Port) -> exec.Child {
   program = Env.get("PROGRAM") else panic("PROGRAM isn't set")
-  command = exec.any_program(program, ["--listen", "127.0.0.1:{port}", "--data", "{data_folder(port)}"])
+  command =
+    exec.any_program(program, ["--listen", "127.0.0.1:{port}", "--data", "{data_folder(port)}"])
   :started(server) = exec.start(command, exec.Start { output: :pipe, error: :inherit })
     else panic("the server didn't start")
   if Exec.stream(server, :output)?.next() is none { panic("the server didn't get ready") }

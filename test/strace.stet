@@ -17,8 +17,8 @@ pub fn start_with_one_key(port: net.Port) -> Started {
   Started { server: start_server(port), code }
 }
 
-// Delays these calls on the server's data files, until the result is dropped. `delay` is in strace's
-// terms, as in "30s:when=1".
+// Delays these calls on the server's data files, until the result is dropped. `delay` is in
+// strace's terms, as in "30s:when=1".
 pub fn delay_calls(server: exec.Child, port: net.Port, calls: Str, delay: Str) -> exec.Child {
   var words: List<Text> = ["-f", "-o", "/dev/null", "-p", "{Exec.pid(server)}"]
   words.append(["-e", "inject={calls}:delay_enter={delay}"])
