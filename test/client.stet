@@ -1,6 +1,7 @@
 // What the scripts share. Each is run in an empty folder, with the program's path in PROGRAM and a
 // free port in PORT.
 import exec
+import io
 import net
 import tasks
 
@@ -9,14 +10,34 @@ const clients = 50
 // Each port has a folder of its own, so that a script can run several servers at once.
 pub fn data_folder(port: net.Port) -> Path { "data-{port}" }
 
-pub fn start_server(port: net.Port) -> exec.Child {
+fn server_command(port: net.Port) -> exec.Command {
   program = Env.get("PROGRAM") else panic("PROGRAM isn't set")
-  command =
-    exec.any_program(program, ["--listen", "127.0.0.1:{port}", "--data", "{data_folder(port)}"])
-  :started(server) = exec.start(command, exec.Start { output: :pipe, error: :inherit })
+  exec.any_program(program, ["--listen", "127.0.0.1:{port}", "--data", "{data_folder(port)}"])
+}
+
+pub fn start_server(port: net.Port) -> exec.Child {
+  :started(server) = exec.start(server_command(port), exec.Start { output: :pipe, error: :inherit })
     else panic("the server didn't start")
   if Exec.stream(server, :output)?.next() is none { panic("the server didn't get ready") }
   server
+}
+
+// Returns none if the server refuses to start at this limit, and checks how it does so.
+pub fn start_with_memory(port: net.Port, megabytes: Int) -> exec.Child? {
+  options = exec.Start {
+    output: :pipe,
+    error: :file("log", :truncate),
+    settings: [exec.any_env("STET_MEMORY", "{megabytes}M")],
+  }
+  :started(server) = exec.start(server_command(port), options) else panic("the server didn't start")
+  if Exec.stream(server, :output)?.next() is some(_) { return server }
+
+  if exec.wait_for_end(server) is not :exited(1) { panic("a refusal didn't exit with 1") }
+  if not io.read("log").contains("the memory limit is too low for the data") {
+    panic("a refusal didn't say why")
+  }
+
+  none
 }
 
 // Returns none if no reply comes in that time.
@@ -45,6 +66,14 @@ pub fn check_lookups(port: net.Port, key: Str, code: Str) {
     reply = ask(port, request, 1s) else panic("no reply within a second to: {request}")
     if reply != expected { panic("{request} got: {reply}") }
   }
+}
+
+// Returns whether the server starts at this limit. If it does, it has to answer for the saved key.
+pub fn restarts_with_memory(port: net.Port, megabytes: Int, key: Str, code: Str) -> Bool {
+  server = start_with_memory(port, megabytes) else return false
+  check_lookups(port, key, code)
+  if exec.stop(server, :term, 10s) is not :exited(0) { panic("the server didn't stop cleanly") }
+  true
 }
 
 pub fn code_in(reply: Str) -> Text {
