@@ -1,10 +1,12 @@
-// Has the built server fill its memory limit, and restarts it at that limit and at lower ones.
+// Has the built server fill its memory limit, and restarts it at every limit up to that one.
 import exec
 import net
 import settings
 import ./client { ask_all, check_lookups, code_in, restarts_with_memory, start_with_memory }
 
-const limit = 64
+// In megabytes. The runtime takes nothing lower.
+const lowest_limit = 16
+
 const batch = 1_000
 
 fn fill(port: net.Port) {
@@ -16,14 +18,24 @@ fn fill(port: net.Port) {
   }
 }
 
-fn main() {
-  port = settings.port("PORT") else panic("PORT isn't set")
+fn fill_and_restart(port: net.Port, limit: Int) {
   first_run = start_with_memory(port, limit) else panic("the server refused empty data")
   code = code_in(ask_all(port, ["ISSUE Order-7"])[0])
   fill(port)
   check_lookups(port, "Order-7", code)
   _ = exec.stop(first_run, :kill, 10s)
 
-  if restarts_with_memory(port, limit / 2, "Order-7", code) { panic("it started with no room") }
+  // The data takes more than half of the limit that it filled. With more, it may answer or refuse.
+  for lower in lowest_limit..limit by 2 {
+    has_started = restarts_with_memory(port, lower, "Order-7", code)
+    if has_started and lower <= limit / 2 { panic("it started with no room, at {lower}M") }
+  }
+
   if not restarts_with_memory(port, limit, "Order-7", code) { panic("it refused what it saved") }
+}
+
+fn main() {
+  port = settings.port("PORT") else panic("PORT isn't set")
+  fill_and_restart(port, 64)
+  fill_and_restart(net.Port(port + 1), lowest_limit)
 }
