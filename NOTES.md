@@ -38,7 +38,7 @@ SPEC.md leaves these open. Each has the answer that the program gives today.
 13. Changing the case of a key's ASCII letters never gets a new code issued for it, even when the
     requests arrive at once. It's a repeat, so it works at the quota and while the disk is failing.
 14. Once the server has said `ready`, it answers RESOLVE, SUGGEST and repeats without waiting for
-    the disk.
+    the disk, and whatever its memory limit. A server that filled its own limit restarts at it.
 
 ## Other rules
 - All applications share one set of request keys.

@@ -25,7 +25,13 @@ memory, and add about two seconds to each start.
 
 **Keys that mix capitals and small letters, such as `Order-7`, take about twice the memory:** 245 MB
 for a million of 36 bytes. That includes those that an earlier version saved, so check that there's
-room before you upgrade. A server whose data is over its memory limit may start but answer nothing.
+room before you upgrade.
+
+The memory limit is `STET_MEMORY`, as in `STET_MEMORY=2G`, or else the container's or the machine's.
+Once the data takes about three quarters of it, new keys get `RETRY`, and everything else goes on.
+If the data takes fifteen sixteenths, as it can after the limit is lowered, the server won't start.
+It prints no `ready`, says that the memory limit is too low for the data, exits with code 1 and
+loses nothing. It has to load the data to find that out, so a container may kill it first.
 
 RESOLVE, SUGGEST and repeats never wait for the disk, since new codes are saved on another thread.
 Send the log, which is standard error, to a pipe or to another disk. Stet's runtime can write a
@@ -183,6 +189,8 @@ the data, and gives a new code to a spelling that had been sharing one. That spe
 - That the search for a free code ends, and that its draws are spread over all the codes. The quota
   can't be set above half of the codes, and a sample shows that seven in ten aren't rude and have no
   twin at all.
+- That the built server either answers or refuses to start, at limits from 16 to 64 MB, and that it
+  restarts at a limit that it has filled.
 - That twins in old data still open, and that the built server issues no twins among 200,000 codes,
   many at once and through a kill.
 - That old data with several spellings of a key still opens, and that any other spelling always gets
@@ -201,7 +209,8 @@ key, which only the proofs rule out.
 
 slow/quota.stet has the built server issue all 10 million codes, and checks that none are twins.
 slow/slow_disk.stet delays its syncs for a minute and a half, while the store rewrites its files.
-They're too slow for `stet test --scripts`, so run each by hand, as in:
+slow/million.stet starts it on a million keys, at three memory limits. They're too slow for
+`stet test --scripts`, so run each by hand, as in:
 
     stet build && stet build slow/quota.stet -o tmp/quota
     (cd "$(mktemp -d)" && PROGRAM="$OLDPWD/tmp/main" PORT=7700 "$OLDPWD/tmp/quota")

@@ -7,6 +7,7 @@ import cli
 import cores
 import error
 import net
+import runtime
 import serving
 import system
 import tasks
@@ -102,7 +103,8 @@ fn key_to_save(datagram: [u8]) -> RequestKey? {
   desk.key_to_save(try protocol.parse(datagram))
 }
 
-// A new key waits in line, if there's room. Anything else is answered at once.
+// A new key waits in line, if there's room. Anything else is answered at once, and in this task,
+// since the runtime stops a pool's tasks when memory is short.
 fn handle_datagram(socket: net.Socket, datagram: Datagram) {
   claim before Line.join(waiter) {
     waiter.datagram == datagram and key_to_save(datagram.bytes) returned some(waiter.key)
@@ -172,12 +174,25 @@ fn keep_store() {
   if not tasks.is_canceled() { tasks.quit(0) }
 }
 
+// Opening the store ignores the memory limit. Past this share of it, the runtime stops every task
+// that it can, including the store's own.
+fn check_memory() {
+  limit = runtime.read(:memory_limit) else return
+  used = runtime.read(:memory_long_lived) else return
+  if used >= serving.Split.last.of(limit) {
+    fail error.other(
+      "the memory limit is too low for the data, which takes {used >> 20} of {limit >> 20} MB"
+    )
+  }
+}
+
 // The exit code is 2 for a bad option, 3 if the data is in use, 4 if it's damaged, and 1 for any
 // other failure.
 fn main() {
   system.private_file_modes()  // so that this machine's other users can't read the codes
   options = cli.read<Options>("issuer")
   with saved_state.Store = database.open_in(options.data.path()) {
+    check_memory()
     with Snapshot = saves.Latest(), Saver = mailbox.new() {
       cores.each(2, core => if core == 0 { serve(options.listen) } else { keep_store() })
     }

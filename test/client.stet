@@ -29,8 +29,9 @@ pub fn start_with_memory(port: net.Port, megabytes: Int) -> exec.Child? {
     error: :file("log", :truncate),
     settings: [exec.any_env("STET_MEMORY", "{megabytes}M")],
   }
+
   :started(server) = exec.start(server_command(port), options) else panic("the server didn't start")
-  if Exec.stream(server, :output)?.next() is some(_) { return server }
+  if Exec.stream(server, :output)?.next() is not none { return server }
 
   if exec.wait_for_end(server) is not :exited(1) { panic("a refusal didn't exit with 1") }
   if not io.read("log").contains("the memory limit is too low for the data") {
