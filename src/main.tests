@@ -148,6 +148,28 @@ test "a hyphen is repaired in a character's place, but not where it hides a miss
   })
 }
 
+test "one mistyped separator in a code in threes is repaired" {
+  with_one_code(() => {
+    for typed in ["9RK05HY-9MM", "9rk 5hy_9mm", "9RK-5HY–9MM"] {
+      expect send("RESOLVE {typed}") == "REPAIRED 9RK5HY9MM {typed}\n"
+      expect send("SUGGEST {typed}") == "MAYBE 9RK5HY9MM {typed}\n"
+    }
+
+    expect send("RESOLVE 9RK-5HY-9MM") == "EXACT 9RK5HY9MM 9RK-5HY-9MM\n"
+  })
+}
+
+test "a mistyped separator isn't repaired beside another slip, or in other groups" {
+  with_one_code(() => {
+    for typed in ["9RK_5HY_9MM", "9RK_5HY-9MX", "9RK05HY9MM", "9RK5-HY-MM", "9RK5_HY-9MM"] {
+      expect send("RESOLVE {typed}") == "UNKNOWN {typed}\n"
+    }
+
+    // This one's checks are right, but it was never issued.
+    expect send("RESOLVE 4L5_X45-44M") == "UNKNOWN 4L5_X45-44M\n"
+  })
+}
+
 test "twins in old data keep their keys and their answers" {
   with_codes([("a", "4L5X4544M"), ("b", "L5X4544MW")], () => {
     expect send("ISSUE a") == "CODE 4L5X4544M a\n"
@@ -256,7 +278,7 @@ test "a code that's right, has one wrong character or was pasted is only ever a 
 
 test "a code with a character missing or extra is suggested, and still doesn't resolve" {
   with_one_code(() => {
-    for typed in ["9RK5HY9M", "RK5-HY9-MM", "9RK5HY9MMM", "9RK05HY-9MM"] {
+    for typed in ["9RK5HY9M", "RK5-HY9-MM", "9RK5HY9MMM", "9RK05HY9MM"] {
       expect send("SUGGEST {typed}") == "MAYBE 9RK5HY9MM {typed}\n"
       expect send("RESOLVE {typed}") == "UNKNOWN {typed}\n"
     }
