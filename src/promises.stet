@@ -5,7 +5,7 @@ import ./codes { Code }
 import ./saves { Snapshot }
 import ./slips
 import ./state { RequestKey, State }
-import ./typos { is_typed_with, is_typed_with_one_missing }
+import ./typos { is_typed_with, is_typed_with_one_missing, is_typed_with_one_typo }
 
 // Returns the rest of the line, if the datagram begins with this word.
 pub spec fn subject_of(datagram: [u8], word: [u8]) -> [u8]? {
@@ -81,7 +81,9 @@ pub spec fn repairs(reply: [u8], typed: [u8]) -> Bool {
     every code: Code {
       if on_disk.has_issued(code) {
         (if is_typed_with(typed, 0, code) { gives_code(reply, "EXACT", code, typed) })
-          and (if is_typed_with(typed, 1, code) { gives_code(reply, "REPAIRED", code, typed) })
+          and (if is_typed_with_one_typo(typed, code) {
+            gives_code(reply, "REPAIRED", code, typed)
+          })
       }
     }
   }
@@ -115,7 +117,7 @@ pub spec fn answers_resolve(reply: [u8], typed: [u8]) -> Bool {
       any code: Code {
         on_disk.has_issued(code)
           and ((is_typed_with(typed, 0, code) and gives_code(reply, "EXACT", code, typed))
-            or (is_typed_with(typed, 1, code) and gives_code(reply, "REPAIRED", code, typed)))
+            or (is_typed_with_one_typo(typed, code) and gives_code(reply, "REPAIRED", code, typed)))
       }
     }
 }

@@ -6,7 +6,7 @@ import ./codes { Code }
 import ./promises { is_same_key }
 import ./rude { is_rude }
 import ./slips
-import ./typos { is_typed_with, is_typed_with_one_missing }
+import ./typos { is_typed_with, is_typed_with_one_missing, is_typed_with_one_typo }
 
 // The search for a free code only ends if there is one. A quota takes at most half of the codes,
 // and state.tests keeps seven in ten that aren't rude and have no twin at all. So whichever codes
@@ -270,7 +270,7 @@ pub fn State.resolve(self, typed: [u8]) -> Resolution {
   claim every key: RequestKey {
     if @issued.row(key) is some(code) {
       (if is_typed_with(typed, 0, code) { result == :exact(code) })
-        and (if is_typed_with(typed, 1, code) { result == :repaired(code) })
+        and (if is_typed_with_one_typo(typed, code) { result == :repaired(code) })
     }
   }
 
@@ -291,7 +291,7 @@ pub fn State.resolve(self, typed: [u8]) -> Resolution {
   // Whatever was typed, an answer is a code that was issued, with at most one character repaired.
   claim match result {
     :exact(code) => @has_issued(code) and is_typed_with(typed, 0, code)
-    :repaired(code) => @has_issued(code) and is_typed_with(typed, 1, code)
+    :repaired(code) => @has_issued(code) and is_typed_with_one_typo(typed, code)
     :unknown => true
   }
 

@@ -82,6 +82,22 @@ test "a code with a character left out doesn't reach an order that came later" {
   expect state.resolve(typed) == :unknown
 }
 
+test "any character in any of the eleven places of a code in threes resolves to it" (
+  number: codes.Number,
+  wrong: Char,
+) {
+  code = codes.from_number(number)
+  state = holding(code)
+  for (first, second) in [("-", "-"), (" ", " "), ("-", " "), (" ", "-")] {
+    grouped = concat([code[..3], first, code[3..6], second, code[6..]])
+    for at in 0..11 {
+      typed = concat([grouped[..at], "{wrong}", grouped[at + 1..]])
+      is_right = if at is 3 | 7 { wrong is ' ' | '-' } else { typed.upper_ascii() == grouped }
+      expect state.resolve(typed) == if is_right { :exact(code) } else { :repaired(code) }
+    }
+  }
+}
+
 test "a twin of an issued code is drawn again, whichever of the two came first" {
   (one, other) = each(("4L5X4544M", "L5X4544MW"), ("KM273K62R", "KM27Y3K6R"))
   (first, twin) = each((one, other), (other, one))

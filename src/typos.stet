@@ -127,6 +127,20 @@ pub spec fn is_typed_with(typed: [u8], wrong: Int, code: Code) -> Bool {
   points.size == 9 and range_list(0, 9).count(i => not is_right(points[i], code[i])) == wrong
 }
 
+// Whether this is the code in three groups of three, in either case, with a space or a hyphen
+// between two of the groups and any other character between the other two.
+pub spec fn is_typed_with_wrong_separator(typed: [u8], code: Code) -> Bool {
+  all = characters_in(typed)
+  all.size == 11
+    and is_separator(all[3]) != is_separator(all[7])
+    and every i in 0..9 { is_right(all[i + i / 3], code[i]) }
+}
+
+// Whether just one of the characters that were typed is wrong, be it the code's or a separator.
+pub spec fn is_typed_with_one_typo(typed: [u8], code: Code) -> Bool {
+  is_typed_with(typed, 1, code) or is_typed_with_wrong_separator(typed, code)
+}
+
 spec fn is_all_but_one(points: [Int], code: Code, left_out: Int) -> Bool {
   points.size == 8 and every i in 0..8 { is_right(points[i], codes.without(code, left_out, i)) }
 }
