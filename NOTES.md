@@ -13,7 +13,8 @@ SPEC.md leaves these open. Each has the answer that the program gives today.
 
 ## Rules that must always hold
 1. Any two issued codes differ in at least three positions.
-2. A code with one wrong character always resolves to its original.
+2. A code with one wrong character always resolves to its original. In three groups of three, that
+   holds even if the wrong character is a separator.
 3. A misread code doesn't reach somebody else's order: with two wrong characters, RESOLVE admits
    that it can't tell, even if they're swapped or blank. The server never answers with a code that
    it didn't issue.
@@ -49,9 +50,8 @@ SPEC.md leaves these open. Each has the answer that the program gives today.
   and to SUGGEST it's a blank, which may stand for any character.
 - To RESOLVE, a space or a hyphen in a character's place is one wrong character, if the code is
   ungrouped or in three groups of three. In any other grouping, it's a missing character.
-- A separator between groups isn't one of the code's characters, so rules 2 and 3 count only the
-  nine others. To RESOLVE, anything else in its place is an extra character, and `9RK05HY-9MM` gets
-  `UNKNOWN`.
+- Rule 3 counts only a code's own nine characters. README.md says what a mistyped separator gets
+  beside a wrong character.
 - SUGGEST stays quick with 10 million codes, and takes no memory for each code or time to start.
 - At most 500 new codes wait for the disk at once, and more get `RETRY`. Other requests go on.
 - Failed saves are logged at most once in ten seconds.

@@ -83,14 +83,27 @@ byte order, where capitals come before small letters.
 ### Resolving
 A typed code may be in either case, and may be grouped with spaces or hyphens, as in `9rk-5hy-9mm`.
 
+One mistyped separator is repaired too, so `9RK05HY-9MM` gets `REPAIRED 9RK5HY9MM`. The text has to
+have eleven characters. Its fourth or its eighth is a space or a hyphen, the other of those two is
+any other character, and the remaining nine are exactly an issued code, in either case. These get
+`UNKNOWN`:
+
+| Text | Why |
+|-|-|
+| `9RK_5HY_9MM` | Both separators are mistyped. |
+| `9RK_5HY-9MX` | A character is wrong as well. |
+| `9RK05HY9MM`, `9RK5_HY-9MM` | It isn't in threes, so that's an extra character. |
+| `9RK5-HY-MM` | A hyphen stands for a character, and outside threes nobody can tell which one. |
+
 Two different codes are *twins* if leaving one character out of each can give the same eight, as
 with `4L5X4544M` and `L5X4544MW`. A new code is never the twin of an issued one. So a code with one
 character left out never reaches another, wherever spaces or hyphens are put in it. It gets
 `UNKNOWN`, or else its own code, as when a hyphen holds the missing character's place.
 
 **Twins that an earlier version issued keep their keys and their answers.** One of those, with a
-character left out and a space or a hyphen put in, can still reach the other. That version made
-about 120 such pairs among 200,000 codes, and twice as many codes have four times as many.
+character left out and a space or a hyphen put in, can still reach the other. So can one with an
+extra character that looks like a mistyped separator. That version made about 120 such pairs among
+200,000 codes, and twice as many codes have four times as many.
 Trimming what a customer typed before you send it stops a stray space at an end from doing that.
 
 With three or more wrong characters, a typed code can still land on somebody else's: about one
@@ -153,13 +166,14 @@ snapshot of the codes that are on disk, and here "saved" means in that snapshot.
   line full.
 - From `RESOLVE`, a saved code gets `EXACT`, and with one wrong character `REPAIRED`. With two, any
   code gets `UNKNOWN`. That holds in either case, in groups, and for wrong characters of any script.
-  A mistyped separator isn't covered. A space or a hyphen in a character's place is covered only if
-  the code is ungrouped or in three groups of three, with no stray space or hyphen.
+  A space or a hyphen in a character's place is covered only if the code is ungrouped or in three
+  groups of three, with no stray space or hyphen.
+- From `RESOLVE`, a saved code in threes whose only typo is one mistyped separator gets `REPAIRED`.
 - From `RESOLVE`, a code with one character left out gets `UNKNOWN` or that very code, unless a twin
   of it is saved. That holds in either case, and with any number of spaces and hyphens anywhere.
 - Whatever is typed, any reply to `RESOLVE` but `UNKNOWN` gives a saved code that's at most one
-  character from the text, apart from case and separators. That needn't be the code that the
-  customer meant.
+  character from the text, apart from case, spaces and hyphens. That character may be a mistyped
+  separator. It needn't be the code that the customer meant.
 - `SUGGEST` gets `MAYBE` with all the saved codes that fit and no others, once each and in ASCII
   order, or `NOTHING` if there are none.
 - A saved code with one slip is suggested alone, unless a twin of it is saved.
@@ -178,6 +192,7 @@ the data, and gives a new code to a spelling that had been sharing one. That spe
 - No new code spells a word on the list, in letters or in the digits that look like them.
 - The quota refuses a key just if it's new and there are already 10 million codes.
 - Two codes fit the same text for `SUGGEST` only if they're twins.
+- A code with any one of `SUGGEST`'s slips resolves to no other, unless a twin of it is saved.
 - Whenever a text resolves to a code, that code is among the suggestions for the same text.
 
 ## What's only tested

@@ -239,11 +239,15 @@ pub proof fn only_twins_fit_together(typed: [u8], first: Code, second: Code) {
 // The two ways of reading a text differ, but one wrong character is a slip whether or not it
 // counts.
 pub proof fn a_typo_is_a_slip(typed: [u8], code: Code) {
-  require typos.is_typed_with(typed, 0, code) or typos.is_typed_with(typed, 1, code)
+  require typos.is_typed_with(typed, 0, code) or typos.is_typed_with_one_typo(typed, code)
   claim fits(typed, code)
 
   all = typos.characters_in(typed)
   decoding_keeps_what_counts(typed)
-  ungrouping_keeps_what_counts(all)
-  one_typo_is_wrong_or_missing(typos.ungrouped(all), counted(typed), code)
+  if typos.is_typed_with_wrong_separator(typed, code) {
+    a_wrong_separator_is_extra_or_skipped(all, counted(typed), code)
+  } else {
+    ungrouping_keeps_what_counts(all)
+    one_typo_is_wrong_or_missing(typos.ungrouped(all), counted(typed), code)
+  }
 }

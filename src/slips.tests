@@ -48,6 +48,10 @@ test "the code that RESOLVE reads fits too, whichever byte is wrong" {
         if typos.read(typed) is some(nine) and typos.nearest_code(nine) is some(resolved) {
           expect fitting_codes(typed).has(resolved)
         }
+
+        if typos.read_with_wrong_separator(typed) is some(resolved) {
+          expect fitting_codes(typed).has(resolved)
+        }
       }
     }
   }

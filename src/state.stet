@@ -285,7 +285,10 @@ pub fn State.resolve(self, typed: [u8]) -> Resolution {
       result is :unknown or result == :repaired(meant)
     }
   } by {
-    if result is :exact(code) | :repaired(code) { typos.only_a_twin_is_near(typed, meant, code) }
+    if result is :exact(code) | :repaired(code) {
+      typos.only_a_twin_is_near(typed, meant, code)
+      typos.a_wrong_separator_makes_ten(typed, code)
+    }
   }
 
   // Whatever was typed, an answer is a code that was issued, with at most one character repaired.
@@ -295,7 +298,15 @@ pub fn State.resolve(self, typed: [u8]) -> Resolution {
     :unknown => true
   }
 
-  characters = typos.read(typed) else return :unknown
+  characters = typos.read(typed) else {
+    code = typos.read_with_wrong_separator(typed) else return :unknown
+    return if @is_issued(code) { :repaired(code) } else { :unknown }
+  }
+
+  prove every code: Code { not typos.is_typed_with_wrong_separator(typed, code) } by {
+    typos.a_wrong_separator_makes_ten(typed, code)
+  }
+
   code = typos.nearest_code(characters) else return :unknown
   if not @is_issued(code) { return :unknown }
   if code == characters { :exact(code) } else { :repaired(code) }
@@ -331,4 +342,17 @@ pub proof fn what_resolves_is_suggested(state: State, typed: [u8]) {
   claim if state.resolve(typed) is :exact(code) | :repaired(code) { state.suggest(typed).has(code) }
 
   if state.resolve(typed) is :exact(code) | :repaired(code) { slips.a_typo_is_a_slip(typed, code) }
+}
+
+pub proof fn one_slip_reaches_no_other(state: State, typed: [u8], meant: Code) {
+  require slips.fits(typed, meant), not state.has_twin_of(meant)
+
+  // **Nobody else's order.** An extra character can look like a wrong separator, but neither that
+  // nor any other single slip resolves to another code.
+  claim if state.resolve(typed) is :exact(code) | :repaired(code) { code == meant }
+
+  if state.resolve(typed) is :exact(code) | :repaired(code) {
+    slips.a_typo_is_a_slip(typed, code)
+    slips.only_twins_fit_together(typed, meant, code)
+  }
 }

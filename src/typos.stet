@@ -34,6 +34,28 @@ pub fn read(typed: [u8]) -> Characters? {
   upper
 }
 
+// Returns the code, if this is one in threes whose only typo is in place of a separator. That uses
+// up the one repair, since a second could reach another code.
+pub fn read_with_wrong_separator(typed: [u8]) -> Code? {
+  claim every code: Code {
+    (result == code) == is_typed_with_wrong_separator(typed, code)
+  }
+
+  all = one_byte_each(typed)
+  if all.size != 11 or (all[3] is ' ' | '-') == (all[7] is ' ' | '-') { return none }
+
+  var upper: Characters = [0; length]
+  for position in 0..length { upper[position] = all[position + position / 3].upper_ascii() }
+
+  prove every code: Code {
+    every i in 0..length {
+      is_right(characters_in(typed)[i + i / 3], code[i]) == (upper[i] == code[i])
+    }
+  }
+
+  Code.of(upper)
+}
+
 // A letter such as "é" takes several bytes, but is only one wrong character.
 fn one_byte_each(typed: [u8]) -> List<u8> {
   claim result == characters_in(typed).map(point => as_byte(point))
@@ -150,6 +172,13 @@ spec fn is_all_but_one(points: [Int], code: Code, left_out: Int) -> Bool {
 pub spec fn is_typed_with_one_missing(typed: [u8], code: Code) -> Bool {
   any left_out in 0..9 {
     is_all_but_one(without_separators(characters_in(typed)), code, left_out)
+  }
+}
+
+// So it can't also be a code with characters wrong or missing.
+pub proof fn a_wrong_separator_makes_ten(typed: [u8], code: Code) {
+  claim if is_typed_with_wrong_separator(typed, code) {
+    without_separators(characters_in(typed)).size == 10 and not has_nine_characters(typed)
   }
 }
 

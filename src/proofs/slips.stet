@@ -179,3 +179,25 @@ proof fn one_typo_is_wrong_or_missing(points: [Int], text: [u8], code: Code) {
     prove has_at_most_one_wrong(text, code)
   }
 }
+
+proof fn a_wrong_separator_is_extra_or_skipped(all: [Int], text: [u8], code: Code) {
+  require all.size == 11, text == counted_points(all), not counts(all[3]) or not counts(all[7])
+  require every i in 0..9 { typos.is_right(all[i + i / 3], code[i]) }
+  claim has_at_most_one_wrong(text, code) or has_one_extra(text, code)
+
+  prove every i in 0..9 { counts(all[i + i / 3]) and upper(all[i + i / 3]) == code[i] }
+  prove all == all[..3] + [all[3]] + all[4..7] + [all[7]] + all[8..]
+
+  all_of_them_count(all[..3])
+  all_of_them_count(all[4..7])
+  all_of_them_count(all[8..])
+  prove text
+    == code[..3] + counted_points([all[3]]) + code[3..6] + counted_points([all[7]]) + code[6..]
+  if counts(all[3]) {
+    prove is_extra_at(text, code, 3)
+  } else if counts(all[7]) {
+    prove is_extra_at(text, code, 6)
+  } else {
+    prove text == code[..]
+  }
+}
