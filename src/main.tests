@@ -183,6 +183,19 @@ test "twins in old data keep their keys and their answers" {
   })
 }
 
+test "a code that was issued before its word was listed keeps its key and its answers" {
+  scenarios.run(main, autostart: false, settings: arguments, () => {
+    state.save_rude_row("order-1", "XKYK367Y3")
+    for round in 0..2 {
+      start([])
+      expect send("ISSUE order-1") == "CODE XKYK367Y3 order-1\n"
+      expect send("RESOLVE XKYK367Y3") == "EXACT XKYK367Y3 XKYK367Y3\n"
+      expect send("SUGGEST XKYK367Y") == "MAYBE XKYK367Y3 XKYK367Y\n"
+      expect issue("new-{round}").size == 9
+    }
+  })
+}
+
 // ## Keys in either case
 
 test "a key gets its code in any case, and the reply spells it as the request did" {

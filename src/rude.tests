@@ -6,6 +6,10 @@ test "a word is found anywhere in a code, in letters or in digits" {
   }
 }
 
+test "the offensive codes that reached customers are rude" {
+  for code in ["XKYK367Y3", "8H338R457", "H7LR428MM", "8H3WHR34Y"] { expect is_rude(code) }
+}
+
 // Each way that a code could spell a listed word. This is written out by hand, so that a word can't
 // leave the list unnoticed.
 const spellings = """

@@ -192,6 +192,26 @@ pub fn save_rows(rows: [(Str, Str)]) {
   }
 }
 
+// The same table, without today's rules about what may be added to it.
+type EarlierState { issued: store.Table<RequestKey, Code> = store.Table() }
+
+EarlierState is store.Tables
+
+EarlierState is saved_state.Stored {
+  fn rules(_before: EarlierState, _after: EarlierState, edit _tx: saved_state.Tx) {}
+}
+
+const earlier_database = saved_state.Database<EarlierState>.new()
+
+// Saves a code as a version with a shorter list of rude words did.
+pub fn save_rude_row(key: RequestKey, code: Str) {
+  with saved_state.Store = earlier_database.open_in("data") {
+    earlier_database.change(rules.no_caller(), (state, _) => {
+      state.issued.put(key, as_code(code))
+    })
+  }
+}
+
 test "the store refuses to give a code to a second key" with scenarios {
   with saved_state.Store = database.open_in("data") {
     save_row("a", codes.from_number(1))
