@@ -15,6 +15,7 @@ test "the offensive codes that reached customers are rude" {
 const spellings = """
   4R53 455 84LL5 8R3457 F46 F49 F4R7 FF5 FK FML 64Y 94Y H473 H3LL KKK KY5 MF 53X 5H46 5H49 5H47 5H7
   5L46 5L49 5L7 7347 7W47 7W7 W7F XXX 69 88 666
+  KYK3 H338 H7LR WHR3 5HY7 F4K MLF MYLF
   """
 
 test "every word that has been listed is still found, wherever it stands" {
