@@ -3,9 +3,9 @@
 
 // The alphabet has no vowels, so this only has the words that digits and abbreviations can spell.
 const words: List<Text> = [
-  "ARSE", "ASS", "BALLS", "BREAST", "FAG", "FART", "FFS", "FK", "FML", "GAY", "HATE", "HELL",
-  "KKK", "KYS", "MF", "SEX", "SHAG", "SHAT", "SHT", "SLAG", "SLT", "TEAT", "TWAT", "TWT", "WTF",
-  "XXX", "69", "88", "666",
+  "ARSE", "ASS", "BALLS", "BREAST", "FAG", "FAK", "FART", "FFS", "FK", "FML", "GAY", "HATE", "HEEB",
+  "HELL", "HTLR", "KKK", "KYKE", "KYS", "MF", "MLF", "MYLF", "SEX", "SHAG", "SHAT", "SHT", "SHYT",
+  "SLAG", "SLT", "TEAT", "TWAT", "TWT", "WHRE", "WTF", "XXX", "69", "88", "666",
 ]
 
 // The letter that a reader may see in a digit.
