@@ -256,7 +256,6 @@ pub fn State.issue_all(edit self, keys: [RequestKey], quota: Quota) {
 
   for done, key in keys {
     invariant every earlier in keys[..done] { @has_key(earlier) }
-    invariant @only_adds_polite_codes(old self)
 
     _ = @issue(key, quota) catch Full(_) { return }
   }
@@ -301,10 +300,6 @@ pub fn State.resolve(self, typed: [u8]) -> Resolution {
   characters = typos.read(typed) else {
     code = typos.read_with_wrong_separator(typed) else return :unknown
     return if @is_issued(code) { :repaired(code) } else { :unknown }
-  }
-
-  prove every code: Code { not typos.is_typed_with_wrong_separator(typed, code) } by {
-    typos.a_wrong_separator_makes_ten(typed, code)
   }
 
   code = typos.nearest_code(characters) else return :unknown

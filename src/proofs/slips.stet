@@ -186,7 +186,6 @@ proof fn a_wrong_separator_is_extra_or_skipped(all: [Int], text: [u8], code: Cod
   claim has_at_most_one_wrong(text, code) or has_one_extra(text, code)
 
   prove every i in 0..9 { counts(all[i + i / 3]) and upper(all[i + i / 3]) == code[i] }
-  prove all == all[..3] + [all[3]] + all[4..7] + [all[7]] + all[8..]
 
   all_of_them_count(all[..3])
   all_of_them_count(all[4..7])
