@@ -2,10 +2,6 @@
 
 ## Open questions
 SPEC.md leaves these open. Each has the answer that the program gives today.
-- **Which code does a key get, if old data has several for it?** An earlier version gave
-  `order-1042` and `ORDER-1042` a code each, and customers may hold either. One code for both would
-  break rule 4, so each saved spelling keeps its own. Any other spelling gets the code of the saved
-  one that's first in byte order, here `ORDER-1042`, since the data doesn't say which is older.
 - **Is three positions apart enough?** It's enough to repair one wrong character, but two wrong
   ones, such as a swapped pair, could then be "repaired" into somebody else's code. So codes are at
   least four positions apart, at the price of one more character.

@@ -155,7 +155,8 @@ snapshot of the codes that are on disk, and here "saved" means in that snapshot.
 - A request is sent one reply, addressed to its sender. A datagram that isn't one gets none. A new
   key first waits in line, and that it comes out of the line once is only tested.
 - The code that makes and sends replies never uses the store, a file or the log. Only an `ISSUE` of
-  a key that isn't saved joins the line, and any other request is answered straight away.
+  a key that isn't saved joins the line, and any other request is answered straight away and saves
+  nothing.
 - Every reply is one line, whose final LF is its only ASCII control character. It repeats the key or
   the text just as described above.
 - `CODE` gives the code that's saved for that very spelling or, if it has none, for another spelling
@@ -177,7 +178,6 @@ snapshot of the codes that are on disk, and here "saved" means in that snapshot.
 - `SUGGEST` gets `MAYBE` with all the saved codes that fit and no others, once each and in ASCII
   order, or `NOTHING` if there are none.
 - A saved code with one slip is suggested alone, unless a twin of it is saved.
-- Only the key of an `ISSUE` is sent to be saved, and nothing else changes the saved codes.
 
 These are proved of the saved codes, and of the changes that this version makes to them. **Going
 back to an earlier version can break them.** The one before keys matched in either case still opens
@@ -200,7 +200,7 @@ the data, and gives a new code to a spelling that had been sharing one. That spe
 - That a new key gets a code when the disk works: it reaches the other thread, and the snapshot is
   brought up to date before its reply. Reaching the quota is tested with a quota of one or two.
 - That the built server answers within a second while its calls to the disk are stalled, and still
-  stops four seconds after SIGTERM. That test needs strace.
+  stops within six seconds of SIGTERM. That test needs strace, and is skipped without it.
 - That the search for a free code ends, and that its draws are spread over all the codes. The quota
   can't be set above half of the codes, and a sample shows that seven in ten aren't rude and have no
   twin at all.

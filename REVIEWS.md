@@ -1,7 +1,8 @@
 # Reviews
 
 ## 2027-01-07: second review, of the built server on a bad disk
-One bug was found. It loses no code, and gives no wrong one.
+One bug was found. It loses no code, and gives no wrong one. It has since been mended, and the words
+below are now on the list.
 
 ### Bug: on a slow or stalled disk, the server at times answers nothing
 **Input.** Start on empty data, send `ISSUE a`, and stop the server. Start it again with a sync that
@@ -59,7 +60,8 @@ No bug was found. "The earlier version" below is a build of e176d82, the last co
 ticket.
 
 ### For the owner to decide
-Each of these was seen in the built server, and the worst is first.
+Each of these was seen in the built server, and the worst is first. The owner has since decided: the
+first is mended, and the rest stay as they are.
 
 1. **An upgrade can leave a server that says `ready` and answers nothing.** With `STET_MEMORY=200M`,
    the earlier version saved 1.3 million keys of 36 bytes, each `Order-` and most of a UUID. It
@@ -110,7 +112,7 @@ No bug was found in the code. README.md could mislead a client in four places, a
 ### For the owner to decide
 Each of these was seen in the built server. The odds are from about 60,000 tries each with 10
 million codes issued, and fall in step with the number of codes. The owner has since decided: the first
-two are mended, and the rest stay as they are.
+two are mended, as is one mistyped separator in the fourth, and the rest stay as they are.
 
 1. **A missing character and one space or hyphen reach another order,** about once in 1,000. With
    `85457MWFM` and `8547MWFM4` issued, `8547MWFM` with a trailing space gets `REPAIRED 8547MWFM4`.
