@@ -302,6 +302,11 @@ pub fn State.resolve(self, typed: [u8]) -> Resolution {
     return if @is_issued(code) { :repaired(code) } else { :unknown }
   }
 
+  // The two readings never apply to one text, so their order doesn't matter.
+  prove every code: Code { not typos.is_typed_with_wrong_separator(typed, code) } by {
+    typos.a_wrong_separator_makes_ten(typed, code)
+  }
+
   code = typos.nearest_code(characters) else return :unknown
   if not @is_issued(code) { return :unknown }
   if code == characters { :exact(code) } else { :repaired(code) }
