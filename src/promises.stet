@@ -1,6 +1,6 @@
 // What a client is promised, in terms of the bytes that it sends and gets. main.stet claims this of
 // every reply. The words and limits are README.md's, and are written out again so that a slip in
-// the code can't change them.
+// the code can't change them. The rules' numbers are those in NOTES.md.
 import ./codes { Code }
 import ./saves { Snapshot }
 import ./slips
@@ -41,7 +41,7 @@ spec fn gives_code(reply: [u8], word: [u8], code: Code, subject: [u8]) -> Bool {
   reply == word + " " + code + " " + shown(subject) + "\n"
 }
 
-// Rules 4, 5 and 13. A key that has a saved code gets it in any case, even at the quota or while
+// Rules 4, 5 and 11. A key that has a saved code gets it in any case, even at the quota or while
 // the disk is failing. No other code is given, and a refusal says whether the quota is used up.
 pub spec fn answers_issue(reply: [u8], key: [u8]) -> Bool {
   if not is_key(key) {
@@ -65,7 +65,7 @@ spec fn answers_key(reply: [u8], key: RequestKey, on_disk: State) -> Bool {
   }
 }
 
-// Only such a key has to wait for the disk.
+// Rule 11. Only such a key has to wait for the disk.
 pub spec fn needs_code(key: [u8]) -> Bool {
   is_key(key)
     and any Snapshot.get() returned on_disk {
@@ -138,7 +138,7 @@ spec fn suggests(reply: [u8], found: [Code], typed: [u8]) -> Bool {
   }
 }
 
-// Rules 9 and 10. The reply lists just the saved codes that fit, once each and in ASCII order.
+// Rules 5 and 9. The reply lists just the saved codes that fit, once each and in ASCII order.
 pub spec fn answers_suggest(reply: [u8], typed: [u8]) -> Bool {
   any Snapshot.get() returned on_disk {
     any found: List<Code> {
