@@ -37,7 +37,7 @@
 - To RESOLVE, a space or a hyphen in a character's place is one wrong character, if the code is
   ungrouped or in three groups of three. In any other grouping, it's a missing character.
 - At most 500 requests wait for the disk at once, even if they're all for one key. While that many
-  do, any other `ISSUE` of a key that isn't saved gets `RETRY`.
+  do, any other request for a new code gets `RETRY`.
 - Failed saves are logged at most once in ten seconds.
 - SIGTERM gives the requests in progress four seconds to finish. Then the server exits with code 0,
   whatever the disk is doing.

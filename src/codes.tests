@@ -1,3 +1,8 @@
+pub fn as_code(text: Str) -> Code {
+  [a, b, c, d, e, f, x, y, z] = text.bytes else panic("{text} isn't nine characters")
+  Code([a, b, c, d, e, f, x, y, z])
+}
+
 // These were worked out by hand. Saved codes depend on them.
 expect from_number(0) == "222222222"
 expect from_number(1) == "222223384"

@@ -4,6 +4,8 @@ import server/scenarios {
   checkpoint, kill, power_loss, run_command, send_sigterm, set_disk_fault, start, udp_connect_to,
   wait, write_bytes,
 }
+import ./draws
+import ./old_data
 
 with scenarios
 
@@ -14,7 +16,7 @@ fn with_server(scenario: fn()) { scenarios.run(main, settings: arguments, scenar
 // The server starts on data that already has these keys and codes.
 fn with_codes(rows: [(Str, Str)], scenario: fn()) {
   scenarios.run(main, autostart: false, settings: arguments, () => {
-    state.save_rows(rows)
+    old_data.save(rows)
     start([])
     scenario()
   })
@@ -184,14 +186,14 @@ test "twins in old data keep their keys and their answers" {
 }
 
 test "a code that was issued before its word was listed keeps its key and its answers" {
-  scenarios.run(main, autostart: false, settings: arguments, () => {
-    state.save_rude_row("order-1", "XKYK367Y3")
+  with_codes([("order-1", "XKYK367Y3")], () => {
     for round in 0..2 {
-      start([])
       expect send("ISSUE order-1") == "CODE XKYK367Y3 order-1\n"
       expect send("RESOLVE XKYK367Y3") == "EXACT XKYK367Y3 XKYK367Y3\n"
       expect send("SUGGEST XKYK367Y") == "MAYBE XKYK367Y3 XKYK367Y\n"
       expect issue("new-{round}").size == 9
+
+      start([])
     }
   })
 }
@@ -476,7 +478,7 @@ test "while the disk is full, new keys are told to retry, and the rest works" {
 test "a code isn't suggested until it's on disk" {
   with_server(() => {
     set_disk_fault(:slow(2s))
-    state.issue_next("9RK5HY9MM")
+    draws.issue_next("9RK5HY9MM")
     (code, early) = tasks.all(
       () => issue("a"),
       () => {
@@ -492,7 +494,7 @@ test "a code isn't suggested until it's on disk" {
 test "while the disk is failing, saved codes are suggested, and one that wasn't saved isn't" {
   with_one_code(() => {
     set_disk_fault(each(:full, :error))
-    state.issue_next("4L5X4544M")
+    draws.issue_next("4L5X4544M")
     expect send("ISSUE b") == "RETRY b\n"
     expect send("SUGGEST 9RK5HY9M") == "MAYBE 9RK5HY9MM 9RK5HY9M\n"
     expect send("SUGGEST 4L5X4544") == "NOTHING 4L5X4544\n"

@@ -59,7 +59,7 @@ test "the code that RESOLVE reads fits too, whichever byte is wrong" {
 
 // ## Against a plain model
 
-// The ticket's five kinds, in its own words.
+// The five rows of README.md's table of slips, each in the plainest code that says it.
 fn plainly_fits(typed: [u8], code: Code) -> Bool {
   text = typed.upper_ascii().filter(byte => byte is 'A'..='Z' | '0'..='9' | '?')
   places = List.filled_by(9, at => at)

@@ -1,6 +1,7 @@
 import error
 import server/rules
 import server/scenarios
+import ./draws { draw_next, number_of }
 
 test "a key keeps its code, and another key gets another" {
   var state = State {}
@@ -46,38 +47,13 @@ test "whichever spellings old data has, each gets its own code or else the first
   }
 }
 
-fn as_code(text: Str) -> Code {
-  [a, b, c, d, e, f, x, y, z] = text.bytes else panic("{text} isn't nine characters")
-  Code([a, b, c, d, e, f, x, y, z])
-}
-
-// The code's number, which is its first six characters in base 17.
-fn number_of(code: Code) -> Int {
-  var number = 0
-  for character in code[..6] {
-    number = number * 17 + (codes.alphabet.find(character) else panic("it's not in the alphabet"))
-  }
-
-  number
-}
-
-fn draw_next(code: Code) {
-  Random.bytes.answer_next(copy u64(number_of(code)).le_bytes()[..])
-}
-
-// The same for a running server, whose store first draws a seed for the change.
-pub fn issue_next(code: Str) {
-  Random.bytes.answer_next(List.filled(16, u8(0)))
-  draw_next(as_code(code))
-}
-
 test "a code with a character left out doesn't reach an order that came later" {
   (meant, twin, typed) =
     each(("4L5X4544M", "L5X4544MW", "L5X4544M "), ("KM273K62R", "KM27Y3K6R", "KM27-3K6R"))
   var state = State {}
-  draw_next(as_code(meant))
+  draw_next(meant)
   expect state.issue("order-1") == meant
-  draw_next(as_code(twin))
+  draw_next(twin)
   _ = state.issue("order-2")
   expect state.resolve(typed) == :unknown
 }
@@ -102,10 +78,10 @@ test "a twin of an issued code is drawn again, whichever of the two came first" 
   (one, other) = each(("4L5X4544M", "L5X4544MW"), ("KM273K62R", "KM27Y3K6R"))
   (first, twin) = each((one, other), (other, one))
   var state = State {}
-  draw_next(as_code(first))
+  draw_next(first)
   expect state.issue("order-1") == first
-  draw_next(as_code(twin))
-  draw_next(as_code("9RK5HY9MM"))
+  draw_next(twin)
+  draw_next("9RK5HY9MM")
   expect state.issue("order-2") == "9RK5HY9MM"
 }
 
@@ -183,33 +159,6 @@ test "the rules refuse a code that's changed, removed or rude" {
 
 fn save_row(key: RequestKey, code: Code) {
   database.change(rules.no_caller(), (state, _) => { state.issued.put(key, code) })
-}
-
-// Saves these keys and codes without picking them, so they may be twins, as in old data.
-pub fn save_rows(rows: [(Str, Str)]) {
-  with saved_state.Store = database.open_in("data") {
-    for (key, code) in rows { save_row(RequestKey(key), as_code(code)) }
-  }
-}
-
-// The same table, without today's rules about what may be added to it.
-type EarlierState { issued: store.Table<RequestKey, Code> = store.Table() }
-
-EarlierState is store.Tables
-
-EarlierState is saved_state.Stored {
-  fn rules(_before: EarlierState, _after: EarlierState, edit _tx: saved_state.Tx) {}
-}
-
-const earlier_database = saved_state.Database<EarlierState>.new()
-
-// Saves a code as a version with a shorter list of rude words did.
-pub fn save_rude_row(key: RequestKey, code: Str) {
-  with saved_state.Store = earlier_database.open_in("data") {
-    earlier_database.change(rules.no_caller(), (state, _) => {
-      state.issued.put(key, as_code(code))
-    })
-  }
 }
 
 test "the store refuses to give a code to a second key" with scenarios {
