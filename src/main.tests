@@ -5,103 +5,9 @@ import server/scenarios {
   wait, write_bytes,
 }
 import ./draws
-import ./old_data
+import ./scenes/server { code_in, issue, send, with_codes, with_one_code, with_server }
 
 with scenarios
-
-const arguments: [Str] = ["--listen", "127.0.0.1:8090", "--data", "data"]
-
-fn with_server(scenario: fn()) { scenarios.run(main, settings: arguments, scenario) }
-
-// The server starts on data that already has these keys and codes.
-fn with_codes(rows: [(Str, Str)], scenario: fn()) {
-  scenarios.run(main, autostart: false, settings: arguments, () => {
-    old_data.save(rows)
-    start([])
-    scenario()
-  })
-}
-
-// Sends a datagram, and returns the reply, which is empty if there wasn't one.
-fn send(datagram: [u8], client: Str = "app") -> Text {
-  udp_connect_to(client, 8090)
-  write_bytes(client, datagram, 10s).bytes().utf8_lossy()
-}
-
-// Returns the code in a reply, if it's one that gives this key a code.
-fn code_in(reply: Str, key: Str) -> Text? {
-  (try reply.strip_prefix("CODE ")).strip_suffix(" {key}\n")
-}
-
-fn issue(key: Str, client: Str = "app") -> Text {
-  reply = send("ISSUE {key}\n", client)
-  code_in(reply, key) else panic("no code in: {reply}")
-}
-
-test "a key gets the same code every time, even after a power failure" {
-  with_server(() => {
-    code = issue("order 1")
-    expect code.size == 9 and code.bytes.all(character => "23456789FHKLMRWXY".has(character))
-    expect issue("order 1", client: "other") == code
-    expect issue("order 2") != code
-
-    power_loss()
-    start([])
-    expect issue("order 1") == code
-  })
-}
-
-test "keys that only look alike get different codes" {
-  with_server(() => {
-    long = "k".repeat(254)
-    keys: List<Text> = [
-      "a",
-      "a ",
-      " a",
-      "a b",
-      "a  b",
-      "a-b",
-      "ab",
-      " ",
-      "\u{e9}",
-      "\u{c9}",
-      "e\u{301}",
-      "{long}1",
-      "{long}2",
-    ]
-    expect Set.of(keys.map(key => issue(key))).size == keys.size
-  })
-}
-
-test "the line's ending isn't part of the key" {
-  with_server(() => {
-    code = issue("a")
-    for ending in ["", "\r\n"] { expect send("ISSUE a{ending}") == "CODE {code} a\n" }
-  })
-}
-
-test "a key is 1 to 255 bytes of text, with no control characters" {
-  with_server(() => {
-    for key in ["k".repeat(255), "commande n° 7"] { expect issue(key).size == 9 }
-    for key in ["", "k".repeat(256)] { expect send("ISSUE {key}\n") == "BADKEY {key}\n" }
-    for (key, shown) in [("a\tb", "a?b"), ("a\u{7f}", "a?"), ("a\nISSUE b", "a?ISSUE b")] {
-      expect send("ISSUE {key}\n") == "BADKEY {shown}\n"
-    }
-
-    expect send("ISSUE") == "BADKEY \n"
-    expect send(concat(["ISSUE ", [0xff]])).starts_with("BADKEY ")
-  })
-}
-
-test "a datagram that isn't a request gets no reply" {
-  with_server(() => {
-    for datagram in ["\n", "HELLO", "ISSUED a", "CODE 222222222 a\n", "ISSUE {"k".repeat(1_019)}"] {
-      expect send(datagram) == ""
-    }
-
-    expect issue("a").size == 9
-  })
-}
 
 test "a typed code resolves if at most one character is wrong" {
   with_server(() => {
@@ -185,81 +91,7 @@ test "twins in old data keep their keys and their answers" {
   })
 }
 
-test "a code that was issued before its word was listed keeps its key and its answers" {
-  with_codes([("order-1", "XKYK367Y3")], () => {
-    for round in 0..2 {
-      expect send("ISSUE order-1") == "CODE XKYK367Y3 order-1\n"
-      expect send("RESOLVE XKYK367Y3") == "EXACT XKYK367Y3 XKYK367Y3\n"
-      expect send("SUGGEST XKYK367Y") == "MAYBE XKYK367Y3 XKYK367Y\n"
-      expect issue("new-{round}").size == 9
-
-      start([])
-    }
-  })
-}
-
 // ## Keys in either case
-
-test "a key gets its code in any case, and the reply spells it as the request did" {
-  with_server(() => {
-    code = issue("order-1042")
-    expect send("ISSUE ORDER-1042") == "CODE {code} ORDER-1042\n"
-
-    start([])
-    expect send("ISSUE oRdEr-1042") == "CODE {code} oRdEr-1042\n"
-  })
-}
-
-test "clients that spell a key differently at once, on a slow disk, get one code" {
-  with_server(() => {
-    set_disk_fault(:slow(2s))
-    keys = [
-      each("3f2a9c1e-7b4d-4e0a-9c55-d1e8f6a0b2c7", "3f2a9c1e-7b4d-4e0a-9C55-D1E8F6A0B2C7"),
-      "3F2A9C1E-7B4D-4E0A-9C55-D1E8F6A0B2C7",
-    ]
-    issued = simulate(only: [], () => tasks.map_index(2, i => issue(keys[i], client: "app-{i}")))
-    expect issued[0] == issued[1]
-  })
-}
-
-test "spaces and punctuation tell keys apart" {
-  with_server(() => {
-    keys = ["order-1", "order_1", "order 1", "order-1 ", "a[1]", `a{1}`]
-    expect Set.of(keys.map(key => issue(key))).size == keys.size
-  })
-}
-
-test "the case of a letter outside ASCII tells keys apart" {
-  with_server(() => {
-    code = issue("café")
-    expect issue("CAFé") == code
-    expect issue("CAFÉ") != code
-  })
-}
-
-test "a key that old data has with a capital is found in any case" {
-  with_codes([("Order-7", "9RK5HY9MM")], () => {
-    for key in ["order-7", "ORDER-7", "Order-7"] {
-      expect send("ISSUE {key}") == "CODE 9RK5HY9MM {key}\n"
-    }
-  })
-}
-
-test "spellings that have a code each in old data keep them, and any other gets the first's" {
-  rows = [("order-7", "4L5X4544M"), ("Order-7", "9RK5HY9MM"), ("ORDEr-7", "KM273K62R")]
-  with_codes(each(rows[..], rows.reversed()), () => {
-    for _ in 0..2 {
-      for key in ["ORDER-7", "oRdEr-7"] { expect issue(key) == "KM273K62R" }
-      for (key, code) in rows {
-        expect issue(key) == code
-        expect send("RESOLVE {code}") == "EXACT {code} {code}\n"
-        expect send("SUGGEST {code[1..]}") == "MAYBE {code} {code[1..]}\n"
-      }
-
-      start([])
-    }
-  })
-}
 
 test "while the disk is failing, a key gets its code in another case" {
   with_server(() => {
@@ -270,18 +102,7 @@ test "while the disk is failing, a key gets its code in another case" {
   })
 }
 
-test "the longest key matches in either case, and a longer one is still bad" {
-  with_server(() => {
-    expect issue("k".repeat(255)) == issue("K".repeat(255))
-
-    too_long = "K".repeat(256)
-    expect send("ISSUE {too_long}") == "BADKEY {too_long}\n"
-  })
-}
-
 // ## Suggestions
-
-fn with_one_code(scenario: fn()) { with_codes([("a", "9RK5HY9MM")], scenario) }
 
 test "a code that's right, has one wrong character or was pasted is only ever a MAYBE" {
   with_one_code(() => {
@@ -346,70 +167,7 @@ test "nothing is suggested for no text, or for a code that was never issued" {
   })
 }
 
-test "SUGGEST has the same line endings and the same largest size as the other requests" {
-  with_one_code(() => {
-    for ending in ["", "\n", "\r\n"] {
-      expect send("SUGGEST 9RK5HY9MM{ending}") == "MAYBE 9RK5HY9MM 9RK5HY9MM\n"
-    }
-
-    longest = "9RK5HY9MM".pad_end(1_024 - "SUGGEST ".size, '.')
-    expect send("SUGGEST {longest}") == "MAYBE 9RK5HY9MM {longest}\n"
-    expect send("SUGGEST {longest}.") == ""
-  })
-}
-
-// ## A reply is one line
-
-test "typed text can't forge a second reply" {
-  with_server(() => {
-    expect send("RESOLVE x\nCODE 7682M6WRH order-2") == "UNKNOWN x?CODE 7682M6WRH order-2\n"
-  })
-}
-
-test "a bad key's control characters are shown as question marks, and it's given no code" {
-  with_server(() => {
-    expect send("ISSUE a\r\n\tb\0\r\n") == "BADKEY a???b?\n"
-
-    // Only a key that has no code yet needs the disk.
-    set_disk_fault(:full)
-    expect send("ISSUE a???b?") == "RETRY a???b?\n"
-    set_disk_fault(:ok)
-    expect issue("a???b?").size == 9
-  })
-}
-
-test "a control character is one wrong character, and other text comes back unchanged" {
-  with_codes([("a", "9RK5HY9MM")], () => {
-    expect send("RESOLVE 9RK5\nY9MM\r\n") == "REPAIRED 9RK5HY9MM 9RK5?Y9MM\n"
-    expect send("RESOLVE 9rk5éy9mm") == "REPAIRED 9RK5HY9MM 9rk5éy9mm\n"
-  })
-}
-
-test "of all 256 bytes, just the ASCII control characters are replaced" {
-  with_server(() => {
-    every_byte = List.filled_by(256, byte => u8(byte))
-    shown = concat(["?".repeat(32), every_byte[32..127], "?", every_byte[128..]])
-    udp_connect_to("app", 8090)
-    for (verb, word) in [
-      ("ISSUE ", "BADKEY "),
-      ("RESOLVE ", "UNKNOWN "),
-      ("SUGGEST ", "NOTHING "),
-    ] {
-      expect write_bytes("app", concat([verb, every_byte]), 10s).bytes()
-        == concat([word, shown, "\n"])
-    }
-  })
-}
-
 // ## Races and failures
-
-test "clients that send one key at once get one code, and other keys get others" {
-  with_server(() => {
-    keys = ["a", "a", "b", "a"]
-    issued = simulate(only: [], () => tasks.map_index(4, i => issue(keys[i], client: "app-{i}")))
-    expect issued[0] == issued[1] and issued[0] == issued[3] and issued[0] != issued[2]
-  })
-}
 
 // This runs many times, with a crash, a power loss, a full disk or a failed sync at each step.
 test "whatever fails, a code that was sent is kept" {
