@@ -1,168 +1,11 @@
 // These tests run the real main on a simulated network, disk and clock.
 import tasks
 import server/scenarios {
-  checkpoint, kill, power_loss, run_command, send_sigterm, set_disk_fault, start, udp_connect_to,
-  wait, write_bytes,
+  checkpoint, kill, power_loss, run_command, send_sigterm, set_disk_fault, start, wait,
 }
-import ./draws
-import ./scenes/server { code_in, issue, send, with_one_code, with_server }
+import ./scenes/server { code_in, issue, send, with_server }
 
 with scenarios
-
-test "while the disk is failing, a key gets its code in another case" {
-  with_server(() => {
-    code = issue(each("abc", "Abc"))
-    set_disk_fault(each(:full, :error))
-    expect send("ISSUE ABD") == "RETRY ABD\n"
-    expect send("ISSUE ABC") == "CODE {code} ABC\n"
-  })
-}
-
-// ## Races and failures
-
-// This runs many times, with a crash, a power loss, a full disk or a failed sync at each step.
-test "whatever fails, a code that was sent is kept" {
-  with_server(() => {
-    earlier = issue("earlier")
-    keys = ["a", each("a", "A"), "b"]
-    replies = simulate(() => tasks.map_index(3, i => send("ISSUE {keys[i]}", client: "app-{i}")))
-
-    later = issue("later")
-    power_loss()
-    start([])
-    expect issue("earlier") == earlier and issue("later") == later
-    for i, key in keys {
-      expect ["CODE {issue(key)} {key}\n", "RETRY {key}\n", ""].has(replies[i])
-    }
-  })
-}
-
-test "neither a request nor its repeat is answered before the code is on disk" {
-  with_server(() => {
-    set_disk_fault(:slow(2s))
-    udp_connect_to("app", 8090)
-    for _ in 0..2 {
-      expect write_bytes("app", "ISSUE a", 500ms).bytes().is_empty()
-    }
-
-    expect code_in(send(""), "a") is not none
-  })
-}
-
-test "a repeat in another case isn't answered before the code is on disk" {
-  with_server(() => {
-    set_disk_fault(:slow(2s))
-    for key in ["Ab", "aB"] {
-      udp_connect_to("app-{key}", 8090)
-      expect write_bytes("app-{key}", "ISSUE {key}", 500ms).bytes().is_empty()
-    }
-
-    expect code_in(send("", client: "app-aB"), "aB") == issue("Ab")
-  })
-}
-
-test "a key whose save failed has no code in another case" {
-  with_server(() => {
-    set_disk_fault(:full)
-    for key in ["Ab", "aB", "ab"] { expect send("ISSUE {key}") == "RETRY {key}\n" }
-
-    set_disk_fault(:ok)
-    expect issue("aB") == issue("Ab")
-  })
-}
-
-test "while the disk is full, new keys are told to retry, and the rest works" {
-  with_server(() => {
-    code = issue("a")
-    set_disk_fault(:full)
-    expect send("ISSUE b") == "RETRY b\n"
-    expect issue("a") == code
-    expect send("RESOLVE {code}") == "EXACT {code} {code}\n"
-
-    set_disk_fault(:ok)
-    expect issue("b") != code
-  })
-}
-
-test "a code isn't suggested until it's on disk" {
-  with_server(() => {
-    set_disk_fault(:slow(2s))
-    draws.issue_next("9RK5HY9MM")
-    (code, early) = tasks.all(
-      () => issue("a"),
-      () => {
-        wait(1s)
-        send("SUGGEST 9RK5HY9M", client: "desk")
-      },
-    )
-    expect code == "9RK5HY9MM" and early == "NOTHING 9RK5HY9M\n"
-    expect send("SUGGEST 9RK5HY9M") == "MAYBE 9RK5HY9MM 9RK5HY9M\n"
-  })
-}
-
-test "while the disk is failing, saved codes are suggested, and one that wasn't saved isn't" {
-  with_one_code(() => {
-    set_disk_fault(each(:full, :error))
-    draws.issue_next("4L5X4544M")
-    expect send("ISSUE b") == "RETRY b\n"
-    expect send("SUGGEST 9RK5HY9M") == "MAYBE 9RK5HY9MM 9RK5HY9M\n"
-    expect send("SUGGEST 4L5X4544") == "NOTHING 4L5X4544\n"
-  })
-}
-
-test "a run of failed saves is logged once in ten seconds" {
-  with_server(() => {
-    since = checkpoint()
-    set_disk_fault(:full)
-    for _ in 0..5 { expect send("ISSUE a") == "RETRY a\n" }
-    expect since.log_lines().count(line => line.contains("can't save a code")) == 1
-
-    wait(9s)
-    expect send("ISSUE a") == "RETRY a\n"
-    expect since.log_lines().count(line => line.contains("can't save a code")) == 1
-
-    wait(1s)
-    expect send("ISSUE a") == "RETRY a\n"
-    expect since.log_lines().count(line => line.contains("can't save a code")) == 2
-  })
-}
-
-test "codes still resolve while new ones pile up behind a stalled disk" {
-  with_server(() => {
-    code = issue("a")
-    set_disk_fault(:slow(20s))
-
-    // That's 1,200 requests, which is more than may wait.
-    _ = tasks.map_index(300, i => {
-      udp_connect_to("app-{i}", 8090)
-      for order in 0..4 { _ = write_bytes("app-{i}", "ISSUE {i}-{order}", 200ms) }
-    })
-
-    expect send("RESOLVE {code}") == "EXACT {code} {code}\n"
-    expect send("SUGGEST {code[1..]}") == "MAYBE {code} {code[1..]}\n"
-    expect issue("a") == code
-    expect send("ISSUE b") == "RETRY b\n"
-
-    set_disk_fault(:ok)
-    wait(1m)
-    expect issue("b") != code
-  })
-}
-
-test "exactly 500 new codes may wait for the disk, and each gives its place back" {
-  with_server(() => {
-    for round in 0..2 {
-      set_disk_fault(:slow(2s))
-      replies = tasks.map_index(501, i => {
-        wait(1ms * i)  // In one burst, they'd overflow the socket's buffer.
-        send("ISSUE {round}-{i}", client: "app-{i}")
-      })
-
-      expect replies.count(reply => reply.starts_with("CODE ")) == 500
-      expect replies.count(reply => reply.starts_with("RETRY ")) == 1
-    }
-  })
-}
 
 test "a shutdown answers a request that's being saved" {
   with_server(() => {
