@@ -1,99 +1,8 @@
-// These tests run the real main on a simulated network, disk and clock.
-import tasks
-import server/scenarios {
-  checkpoint, kill, power_loss, run_command, send_sigterm, set_disk_fault, start, wait,
-}
-import ./scenes/server { code_in, issue, send, with_server }
+// Tries the rules together, in generated runs of requests, disk faults and restarts.
+import server/scenarios { kill, power_loss, set_disk_fault, start }
+import ./server { issue, send, with_server }
 
 with scenarios
-
-test "a shutdown answers a request that's being saved" {
-  with_server(() => {
-    since = checkpoint()
-    set_disk_fault(:slow(1s))
-    (code, _) = tasks.all(
-      () => issue("a"),
-      () => {
-        wait(100ms)
-        send_sigterm()
-      },
-    )
-    expect since.exit_codes() == [0]
-
-    set_disk_fault(:ok)
-    start([])
-    expect issue("a") == code
-  })
-}
-
-// Sends SIGTERM just after a request whose save takes this long. Returns the reply, and how many
-// milliseconds the server took to exit.
-fn shut_down_during_save(save_time: Duration) -> (Text, Int) {
-  set_disk_fault(:slow(save_time))
-  tasks.all(
-    () => send("ISSUE a"),
-    () => {
-      wait(100ms)
-      since = checkpoint()
-      send_sigterm()
-      expect since.exit_codes() == [0]
-      checkpoint().at - since.at
-    },
-  )
-}
-
-test "a shutdown waits for a save that ends within four seconds" {
-  with_server(() => {
-    (reply, _) = shut_down_during_save(3900ms)
-    set_disk_fault(:ok)
-    start([])
-    expect code_in(reply, "a") == issue("a")
-  })
-}
-
-test "a shutdown gives up on a save after four seconds, and sends no code for it" {
-  with_server(() => {
-    earlier = issue("earlier")
-    (reply, took) = shut_down_during_save(each(4300ms, 20s))
-    expect reply == "" and 4_000 <= took < 5_000
-
-    set_disk_fault(:ok)
-    start([])
-    expect issue("earlier") == earlier and issue("a") != earlier
-  })
-}
-
-test "an idle server shuts down at once" {
-  with_server(() => {
-    _ = issue("a")
-    since = checkpoint()
-    send_sigterm()
-    expect since.exit_codes() == [0] and checkpoint().at - since.at < 1_000
-  })
-}
-
-// ## The data folder
-// A server that started without all of the saved codes would give old keys new ones.
-
-test "a second server can't use the same data" {
-  with_server(() => {
-    code = issue("a")
-    expect run_command("--listen 127.0.0.1:8091 --data data").exit_code == 3
-    expect issue("a") == code
-  })
-}
-
-test "with DATA_THERE, a server doesn't start on a folder that has no codes" {
-  with_server(() => {
-    code = issue("a")
-    expect run_command("DATA_THERE=1 --listen 127.0.0.1:8091 --data mistyped").exit_code == 2
-
-    start(["DATA_THERE=1"])
-    expect issue("a") == code
-  })
-}
-
-// ## Against a plain model
 
 type Key = Int where 0 <= it < 4
 type Slip = Int where 0 <= it < 9
