@@ -1,6 +1,6 @@
 // Rule 11: only new keys are held up by a disk that's failing or slow.
 import tasks
-import server/scenarios { checkpoint, set_disk_fault, udp_connect_to, wait, write_bytes }
+import server/scenarios { checkpoint, set_disk_fault, wait }
 import ./server { issue, send, with_server }
 
 with scenarios
@@ -55,8 +55,9 @@ test "codes still resolve while new ones pile up behind a stalled disk" {
 
     // That's 1,200 requests, which is more than may wait.
     _ = tasks.map_index(300, i => {
-      udp_connect_to("app-{i}", 8090)
-      for order in 0..4 { _ = write_bytes("app-{i}", "ISSUE {i}-{order}", 200ms) }
+      for order in 0..4 {
+        _ = send("ISSUE {i}-{order}", client: "app-{i}", timeout: 200ms)
+      }
     })
 
     expect send("RESOLVE {code}") == "EXACT {code} {code}\n"
@@ -70,7 +71,7 @@ test "codes still resolve while new ones pile up behind a stalled disk" {
   })
 }
 
-test "exactly 500 new codes may wait for the disk, and each gives its place back" {
+test "exactly 500 requests may wait for the disk, and each gives its place back" {
   with_server(() => {
     for round in 0..2 {
       set_disk_fault(:slow(2s))

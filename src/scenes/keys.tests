@@ -26,31 +26,13 @@ test "clients that send one key at once get one code, and other keys get others"
   })
 }
 
-test "keys that only look alike get different codes" {
+test "keys that look alike, or differ only in spaces or punctuation, get different codes" {
   with_server(() => {
-    long = "k".repeat(254)
-    keys: List<Text> = [
-      "a",
-      "a ",
-      " a",
-      "a b",
-      "a  b",
-      "a-b",
-      "ab",
-      " ",
-      "\u{e9}",
-      "\u{c9}",
-      "e\u{301}",
-      "{long}1",
-      "{long}2",
-    ]
-    expect Set.of(keys.map(key => issue(key))).size == keys.size
-  })
-}
-
-test "spaces and punctuation tell keys apart" {
-  with_server(() => {
-    keys = ["order-1", "order_1", "order 1", "order-1 ", "a[1]", `a{1}`]
+    spaced: List<Text> = ["a", "a ", " a", "a b", "a  b", "a-b", "ab", " "]
+    punctuated: List<Text> = ["order-1", "order_1", "order 1", "order-1 ", "a[1]", `a{1}`]
+    accented: List<Text> = ["\u{e9}", "\u{c9}", "e\u{301}"]
+    long: List<Text> = ["{"k".repeat(254)}1", "{"k".repeat(254)}2"]
+    keys = spaced + punctuated + accented + long
     expect Set.of(keys.map(key => issue(key))).size == keys.size
   })
 }

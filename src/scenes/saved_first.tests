@@ -1,8 +1,8 @@
 // Rule 5: a code is on disk before any reply names it.
 import tasks
-import server/scenarios { power_loss, set_disk_fault, start, udp_connect_to, wait, write_bytes }
+import server/scenarios { power_loss, set_disk_fault, start, wait }
 import ../draws
-import ./server { code_in, issue, send, with_one_code, with_server }
+import ./server { code_in, issue, next_reply, send, with_one_code, with_server }
 
 with scenarios
 
@@ -23,27 +23,13 @@ test "whatever fails, a code that was sent is kept" {
   })
 }
 
-test "neither a request nor its repeat is answered before the code is on disk" {
+test "neither a request nor its repeat, in any case, is answered before the code is on disk" {
+  (key, repeat, repeater) = each(("a", "a", "app"), ("Ab", "aB", "other"))
   with_server(() => {
     set_disk_fault(:slow(2s))
-    udp_connect_to("app", 8090)
-    for _ in 0..2 {
-      expect write_bytes("app", "ISSUE a", 500ms).bytes().is_empty()
-    }
-
-    expect code_in(send(""), "a") is not none
-  })
-}
-
-test "a repeat in another case isn't answered before the code is on disk" {
-  with_server(() => {
-    set_disk_fault(:slow(2s))
-    for key in ["Ab", "aB"] {
-      udp_connect_to("app-{key}", 8090)
-      expect write_bytes("app-{key}", "ISSUE {key}", 500ms).bytes().is_empty()
-    }
-
-    expect code_in(send("", client: "app-aB"), "aB") == issue("Ab")
+    expect send("ISSUE {key}", timeout: 500ms) == ""
+    expect send("ISSUE {repeat}", client: repeater, timeout: 500ms) == ""
+    expect code_in(next_reply(repeater), repeat) == issue(key, client: "later")
   })
 }
 

@@ -20,10 +20,13 @@ pub fn with_codes(rows: [(Str, Str)], scenario: fn()) {
 pub fn with_one_code(scenario: fn()) { with_codes([("a", "9RK5HY9MM")], scenario) }
 
 // Sends a datagram, and returns the reply, which is empty if there wasn't one.
-pub fn send(datagram: [u8], client: Str = "app") -> Text {
+pub fn send(datagram: [u8], client: Str = "app", timeout: Duration = 10s) -> Text {
   udp_connect_to(client, 8090)
-  write_bytes(client, datagram, 10s).bytes().utf8_lossy()
+  write_bytes(client, datagram, timeout).bytes().utf8_lossy()
 }
+
+// Listens without sending, since a scene can't send an empty datagram.
+pub fn next_reply(client: Str) -> Text { send("", client) }
 
 // Returns the code in a reply, if it's one that gives this key a code.
 pub fn code_in(reply: Str, key: Str) -> Text? {

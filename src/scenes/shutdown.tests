@@ -30,28 +30,9 @@ test "an idle server shuts down at once" {
   })
 }
 
-test "a shutdown answers a request that's being saved" {
+test "a shutdown answers a request whose save ends within four seconds" {
   with_server(() => {
-    since = checkpoint()
-    set_disk_fault(:slow(1s))
-    (code, _) = tasks.all(
-      () => issue("a"),
-      () => {
-        wait(100ms)
-        send_sigterm()
-      },
-    )
-    expect since.exit_codes() == [0]
-
-    set_disk_fault(:ok)
-    start([])
-    expect issue("a") == code
-  })
-}
-
-test "a shutdown waits for a save that ends within four seconds" {
-  with_server(() => {
-    (reply, _) = shut_down_during_save(3900ms)
+    (reply, _) = shut_down_during_save(each(1s, 3900ms))
     set_disk_fault(:ok)
     start([])
     expect code_in(reply, "a") == issue("a")
