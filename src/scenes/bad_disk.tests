@@ -1,7 +1,7 @@
 // Rule 11: only new keys are held up by a disk that's failing or slow.
 import tasks
 import server/scenarios { checkpoint, set_disk_fault, wait }
-import ./server { issue, send, with_server }
+import ./server { issue, next_reply, send, with_one_code, with_server }
 
 with scenarios
 
@@ -83,5 +83,34 @@ test "exactly 500 requests may wait for the disk, and each gives its place back"
       expect replies.count(reply => reply.starts_with("CODE ")) == 500
       expect replies.count(reply => reply.starts_with("RETRY ")) == 1
     }
+  })
+}
+
+test "repeats of a waiting key count toward the 500, and each is answered once" {
+  with_one_code(() => {
+    set_disk_fault(:slow(5s))
+    sync_end = checkpoint().at + 5_000
+    (replies, _) = tasks.all(
+      () => tasks.map_index(501, i => {
+        wait(2ms * i)
+        reply = send("ISSUE b", client: "app-{i}")
+        expect (checkpoint().at < sync_end) == (reply == "RETRY b\n")
+        expect next_reply("app-{i}") == ""
+        reply
+      }),
+      () => {
+        wait(2s)
+        set_disk_fault(:ok)  // The sync that has begun still takes its five seconds.
+        expect send("ISSUE d") == "RETRY d\n"
+        expect send("ISSUE") == "BADKEY \n"
+        expect send("ISSUE a") == "CODE 9RK5HY9MM a\n"
+        expect checkpoint().at < sync_end
+      },
+    )
+
+    code = issue("b")
+    expect replies.count(reply => reply == "RETRY b\n") == 1
+    expect replies.count(reply => reply == "CODE {code} b\n") == 500
+    expect issue("d") != code
   })
 }

@@ -16,10 +16,23 @@ test "a datagram that isn't a request gets no reply" {
   })
 }
 
+test "a request begins with its word in capitals, and then a space or nothing" {
+  with_server(() => {
+    for datagram in ["issue a", "ISSUE\ta", " ISSUE a"] { expect send(datagram) == "" }
+    expect send("RESOLVE") == "UNKNOWN \n"
+  })
+}
+
 test "the line's ending isn't part of the key" {
   with_server(() => {
     code = issue("a")
     for ending in ["", "\r\n"] { expect send("ISSUE a{ending}") == "CODE {code} a\n" }
+  })
+}
+
+test "a CR alone or a second LF is part of the key, and makes it bad" {
+  with_server(() => {
+    for ending in ["\r", "\n\n"] { expect send("ISSUE a{ending}") == "BADKEY a?\n" }
   })
 }
 
@@ -45,6 +58,15 @@ test "a key is 1 to 255 bytes of text, with no control characters" {
 
     expect send("ISSUE") == "BADKEY \n"
     expect send(concat(["ISSUE ", [0xff]])).starts_with("BADKEY ")
+  })
+}
+
+test "a key's limit counts bytes, and not characters" {
+  with_server(() => {
+    expect issue("{"é".repeat(127)}k").size == 9
+
+    too_long = "é".repeat(128)
+    expect send("ISSUE {too_long}") == "BADKEY {too_long}\n"
   })
 }
 

@@ -58,6 +58,7 @@ test "one mistyped separator in a code in threes is repaired" {
       expect send("SUGGEST {typed}") == "MAYBE 9RK5HY9MM {typed}\n"
     }
 
+    expect send("RESOLVE 9RK\t5HY-9MM") == "REPAIRED 9RK5HY9MM 9RK?5HY-9MM\n"
     expect send("RESOLVE 9RK-5HY-9MM") == "EXACT 9RK5HY9MM 9RK-5HY-9MM\n"
   })
 }
@@ -70,6 +71,13 @@ test "a mistyped separator isn't repaired beside another slip, or in other group
 
     // This one's checks are right, but it was never issued.
     expect send("RESOLVE 4L5_X45-44M") == "UNKNOWN 4L5_X45-44M\n"
+  })
+}
+
+test "with a stray space too, a mistyped separator is only suggested" {
+  with_one_code(() => {
+    expect send("RESOLVE 9RK05HY-9MM ") == "UNKNOWN 9RK05HY-9MM \n"
+    expect send("SUGGEST 9RK05HY-9MM ") == "MAYBE 9RK5HY9MM 9RK05HY-9MM \n"
   })
 }
 

@@ -1,7 +1,7 @@
 // SIGTERM gives the requests in progress four seconds to finish.
 import tasks
 import server/scenarios { checkpoint, send_sigterm, set_disk_fault, start, wait }
-import ./server { code_in, issue, send, with_server }
+import ./server { code_in, issue, next_reply, send, with_server }
 
 with scenarios
 
@@ -36,6 +36,29 @@ test "a shutdown answers a request whose save ends within four seconds" {
     set_disk_fault(:ok)
     start([])
     expect code_in(reply, "a") == issue("a")
+  })
+}
+
+test "a shutdown answers a request that's still queued behind a save, and each just once" {
+  with_server(() => {
+    since = checkpoint()
+    set_disk_fault(:slow(1s))
+    (first, second, _) = tasks.all(
+      () => issue("a", client: "first"),
+      () => {
+        wait(100ms)
+        issue("b", client: "second")
+      },
+      () => {
+        wait(200ms)
+        send_sigterm()
+      },
+    )
+    expect since.exit_codes() == [0]
+    expect next_reply("first") == "" and next_reply("second") == ""
+
+    start([])
+    expect issue("a") == first and issue("b") == second
   })
 }
 
