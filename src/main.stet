@@ -14,11 +14,11 @@ import tasks
 import server/mailbox
 import server/saved_state { Database }
 import ./desk
-import ./line { Datagram, Line, Waiter }
 import ./promises { subject_of }
 import ./protocol
 import ./saves { Saver, Snapshot }
 import ./state { database, RequestKey, State }
+import ./waiters { Datagram, Queue, Waiter }
 
 // Nothing is sent but the replies that the claims below describe.
 claim never uses Udp.reply except [send_reply]
@@ -27,8 +27,8 @@ claim never uses Udp.send
 // **Saved first.** Replies come from the snapshot, which only ever has what's on disk.
 claim never uses Snapshot.set except [saves.update_snapshot]
 
-// Only the keys that have waited in line are saved.
-claim never uses Line.join except [handle_datagram]
+// Only the keys that have waited in the queue are saved.
+claim never uses Queue.join except [handle_datagram]
 claim never uses saves.request except [handle_batch]
 claim never uses Database.change except [saves.serve_requests]
 
@@ -103,20 +103,21 @@ fn key_to_save(datagram: [u8]) -> RequestKey? {
   desk.key_to_save(try protocol.parse(datagram))
 }
 
-// A new key waits in line, if there's room. Anything else is answered at once, and in this task,
+// A new key joins the queue, if there's room. Anything else is answered at once, and in this task,
 // since the runtime stops a pool's tasks when memory is short.
 fn handle_datagram(socket: net.Socket, datagram: Datagram) {
-  claim before Line.join(waiter) {
+  claim before Queue.join(waiter) {
     waiter.datagram == datagram and key_to_save(datagram.bytes) returned some(waiter.key)
   }
 
   claim before send_reply(_, answered) {
-    answered == datagram and (key_to_save(datagram.bytes) returned none or Line.join returned false)
+    answered == datagram
+      and (key_to_save(datagram.bytes) returned none or Queue.join returned false)
   }
 
-  claim send_reply.calls.size == if Line.join returned true { 0 } else { 1 }
+  claim send_reply.calls.size == if Queue.join returned true { 0 } else { 1 }
 
-  if key_to_save(datagram.bytes) is some(key) and Line.join(Waiter { key, datagram }) { return }
+  if key_to_save(datagram.bytes) is some(key) and Queue.join(Waiter { key, datagram }) { return }
   send_reply(socket, datagram)
 }
 
@@ -134,16 +135,24 @@ fn handle_batch(socket: net.Socket, batch: [Waiter]) {
   for waiter in batch { send_reply(socket, waiter.datagram) }
 }
 
+fn handle_batches(socket: net.Socket) {
+  while not tasks.is_canceled() {
+    match Queue.take_batch() {
+      :ready(batch) => handle_batch(socket, batch)
+      :not_yet => waiters.wait_for_change()
+      :closed => return
+    }
+  }
+}
+
 fn handle_datagrams(socket: net.Socket) {
-  with Line = line.Waiters() {
+  with Queue = waiters.Waiters() {
     _ = tasks.all(
       () => {
         while next_datagram(socket) is some(datagram) { handle_datagram(socket, datagram) }
-        Line.close()
+        Queue.close()
       },
-      () => {
-        while line.next_batch() is some(batch) { handle_batch(socket, batch) }
-      },
+      () => handle_batches(socket),
     )
   }
 

@@ -1,4 +1,4 @@
-// The requests whose keys are waiting for the disk.
+// The queue of requests whose keys are waiting for the disk.
 import net
 import tasks
 import ./state { RequestKey }
@@ -11,13 +11,15 @@ const changed = tasks.Notify.new()
 pub data Datagram { sender: net.Peer, bytes: List<u8> }
 pub data Waiter { key: RequestKey, datagram: Datagram }
 
-pub shared port Line = Waiters { join, close, take_batch }
+pub type Batch = ready(List<Waiter>) | not_yet | closed
+
+pub shared port Queue = Waiters { join, close, take_batch }
 
 pub type Waiters { joined: List<Waiter> = [], in_batch: Size = 0, is_closed: Bool = false }
 
 pub fn Waiters.new() -> Waiters { Waiters {} }
 
-// Returns false if the line is full.
+// Returns false if the queue is full.
 fn Waiters.join(edit self, take waiter: Waiter) -> Bool {
   if @joined.size + @in_batch >= max_waiting { return false }
   @joined.push(waiter)
@@ -31,15 +33,13 @@ fn Waiters.close(edit self) {
   changed.wake_all()
 }
 
-fn Waiters.take_batch(edit self) -> List<Waiter>? {
+// Hands over all who have joined. They count as waiting until the next call.
+fn Waiters.take_batch(edit self) -> Batch {
   @in_batch = @joined.size
-  if @joined.is_empty() and not @is_closed { return none }
-  replace(edit @joined, [])
+  if not @joined.is_empty() { return :ready(replace(edit @joined, [])) }
+  if @is_closed { :closed } else { :not_yet }
 }
 
-// Waits for somebody to join, and returns all who have. They count as waiting until the next call.
-// Returns none once the line is closed and empty.
-pub fn next_batch() -> List<Waiter>? {
-  :ok(batch) = changed.wait_for_item(() => Line.take_batch()) else return none
-  if batch.is_empty() { none } else { batch }
-}
+// Waits for somebody to join or close the queue. It would miss one who already had, so call it
+// straight after `:not_yet`, with no other wait between.
+pub fn wait_for_change() { _ = changed.wait() }
