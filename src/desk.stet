@@ -3,35 +3,37 @@ import ./protocol { Reply, Request }
 import ./saves { Snapshot }
 import ./state { max_codes, Quota, RequestKey }
 
-pub fn answer(request: Request) -> Reply {
+pub type Answer = now(Reply) | after_saving(RequestKey)
+
+pub fn answer(request: Request) -> Answer {
   match request.verb {
-    :issue => look_up(key_in(request) else return :bad_key)
-    :resolve => :resolved(Snapshot.get().resolve(request.subject))
-    :suggest => :suggested(Snapshot.get().suggest(request.subject))
+    :issue => {
+      key = key_in(request) else return :now(:bad_key)
+      :now(look_up(key) else return :after_saving(key))
+    }
+    :resolve => :now(:resolved(Snapshot.get().resolve(request.subject)))
+    :suggest => :now(:suggested(Snapshot.get().suggest(request.subject)))
   }
 }
 
-// Returns the request's key, if it needs a code before the request is answered.
-pub fn key_to_save(request: Request) -> RequestKey? {
-  if request.verb is not :issue { return none }
-  key = try key_in(request)
-  if look_up(key) is :retry { key } else { none }
-}
+// The reply for a new key, once its save has ended or the queue has turned it away.
+pub fn answer_waiter(key: RequestKey) -> Reply { look_up(key) else :retry }
 
 fn key_in(request: Request) -> RequestKey? { RequestKey.of(try request.subject.utf8()) }
 
-fn look_up(key: RequestKey, quota: Quota = max_codes) -> Reply {
+// Returns none if the key is new, and the quota has room for it.
+fn look_up(key: RequestKey, quota: Quota = max_codes) -> Reply? {
   claim any Snapshot.get() returned on_disk {
     if on_disk.has_key(key) {
-      result is :code(code) and on_disk.is_code_for(key, code)
+      result is some(:code(code)) and on_disk.is_code_for(key, code)
     } else if on_disk.is_full(quota) {
-      result is :full
+      result is some(:full)
     } else {
-      result is :retry
+      result is none
     }
   }
 
   on_disk = Snapshot.get()
   if on_disk.code_for(key) is some(code) { return :code(code) }
-  if on_disk.is_full(quota) { :full } else { :retry }
+  if on_disk.is_full(quota) { :full } else { none }
 }

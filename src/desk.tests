@@ -5,7 +5,7 @@ import ./state { database }
 fn issue(key: RequestKey, quota: Quota) -> Reply {
   saves.save([key], quota)
   saves.update_snapshot()
-  look_up(key, quota)
+  look_up(key, quota) else panic("{key} got no code, though there was room")
 }
 
 test "at the quota, a new key is told FULL, and the others keep their codes" with scenarios {
@@ -14,7 +14,7 @@ test "at the quota, a new key is told FULL, and the others keep their codes" wit
     expect protocol.encode(issue("b", quota: 1), "b") == "FULL b\n"
     expect issue("a", quota: 1) == :code(code)
     expect database.state().code_for("b") is none
-    expect answer(Request { verb: :suggest, subject: code[1..] }) == :suggested([code])
+    expect answer(Request { verb: :suggest, subject: code[1..] }) == :now(:suggested([code]))
   }
 }
 
@@ -32,8 +32,10 @@ test "of the keys that are saved together, those that fit the quota get codes" w
   with saved_state.Store = database.open_in("data"), Snapshot = saves.Latest() {
     saves.save(["a", "A", "b", "c", "B"], quota: 2)
     saves.update_snapshot()
-    expect look_up("a", quota: 2) is :code(_) and look_up("A", quota: 2) == look_up("a", quota: 2)
-    expect look_up("b", quota: 2) is :code(_) and look_up("B", quota: 2) == look_up("b", quota: 2)
+    expect look_up("a", quota: 2) is some(:code(_))
+      and look_up("A", quota: 2) == look_up("a", quota: 2)
+    expect look_up("b", quota: 2) is some(:code(_))
+      and look_up("B", quota: 2) == look_up("b", quota: 2)
     expect look_up("c", quota: 2) == :full
   }
 }

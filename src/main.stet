@@ -18,10 +18,12 @@ import ./promises { subject_of }
 import ./protocol
 import ./saves { Saver, Snapshot }
 import ./state { database, RequestKey, State }
-import ./waiters { Datagram, Queue, Waiter }
+import ./waiters { Queue, Waiter }
 
 // Nothing is sent but the replies that the claims below describe.
 claim never uses Udp.reply except [send_reply]
+claim never uses send_reply except [handle_datagram, answer_waiter]
+claim never uses answer_waiter except [handle_datagram, handle_batch]
 claim never uses Udp.send
 
 // **Saved first.** Replies come from the snapshot, which only ever has what's on disk.
@@ -40,6 +42,10 @@ data Options is cli.Cli {
   data: cli.File,       // the folder that holds the issued codes
 }
 
+data Datagram { sender: net.Peer, bytes: List<u8> }
+
+type Action = ignore | reply(List<u8>) | save(RequestKey)
+
 // A shutdown ends this wait at once, with none, and leaves the requests that have begun to finish.
 fn next_datagram(socket: net.Socket) -> Datagram? {
   loop {
@@ -57,82 +63,111 @@ fn next_datagram(socket: net.Socket) -> Datagram? {
   }
 }
 
-// Returns none for a datagram that isn't a request.
-fn reply_to(datagram: [u8]) -> List<u8>? {
+fn action_for(datagram: [u8]) -> Action {
   spec key = subject_of(datagram, "ISSUE")
   spec typed = subject_of(datagram, "RESOLVE")
   spec unclear = subject_of(datagram, "SUGGEST")
-  claim (result is none) == (key is none and typed is none and unclear is none)
-  claim if result is some(reply) { promises.is_one_line(reply) }
+  claim (result is :ignore) == (key is none and typed is none and unclear is none)
+  claim if result is :reply(reply) { promises.is_one_line(reply) }
 
-  claim if result is some(reply) and key is some(subject) { promises.answers_issue(reply, subject) }
+  claim if result is :save(new_key) { key is some(subject) and subject == new_key }
+  claim if key is some(subject) { (result is :save(_)) == promises.needs_code(subject) }
+  claim if result is :reply(reply) and key is some(subject) {
+    promises.answers_issue(reply, subject)
+  }
 
-  claim if result is some(reply) and typed is some(text) { promises.repairs(reply, text) }
-  claim if result is some(reply) and typed is some(text) { promises.never_guesses(reply, text) }
-  claim if result is some(reply) and typed is some(text) { promises.answers_resolve(reply, text) }
-  claim if result is some(reply) and typed is some(text) {
+  claim if result is :reply(reply) and typed is some(text) { promises.repairs(reply, text) }
+  claim if result is :reply(reply) and typed is some(text) { promises.never_guesses(reply, text) }
+  claim if result is :reply(reply) and typed is some(text) { promises.answers_resolve(reply, text) }
+  claim if result is :reply(reply) and typed is some(text) {
     promises.keeps_to_its_order(reply, text)
   }
 
-  claim if result is some(reply) and unclear is some(text) { promises.answers_suggest(reply, text) }
-  claim if result is some(reply) and unclear is some(text) { promises.suggests_alone(reply, text) }
-
-  request = try protocol.parse(datagram)
-  protocol.encode(desk.answer(request), request.subject)
-}
-
-fn send_reply(socket: net.Socket, datagram: Datagram) {
-  // The sender gets the reply to its datagram, once, if there is one.
-  claim before Udp.reply(_, to, bytes) {
-    to == datagram.sender and last reply_to(datagram.bytes) returned some(reply) and bytes == reply
+  claim if result is :reply(reply) and unclear is some(text) {
+    promises.answers_suggest(reply, text)
   }
 
-  claim Udp.reply.calls.size == if reply_to(datagram.bytes) returned none { 0 } else { 1 }
+  claim if result is :reply(reply) and unclear is some(text) {
+    promises.suggests_alone(reply, text)
+  }
 
-  reply = reply_to(datagram.bytes) else return
-
-  // A reply that can't be sent is like one that's lost on the way, and the client asks again.
-  _ = Udp.reply(socket, datagram.sender, reply)
+  request = protocol.parse(datagram) else return :ignore
+  match desk.answer(request) {
+    :now(reply) => :reply(protocol.encode(reply, request.subject))
+    :after_saving(new_key) => :save(new_key)
+  }
 }
 
-fn key_to_save(datagram: [u8]) -> RequestKey? {
-  spec subject = subject_of(datagram, "ISSUE")
-  claim if result is some(key) { subject is some(sent) and sent == key }
-  claim if subject is some(sent) { (result is not none) == promises.needs_code(sent) }
+fn reply_to_waiter(key: RequestKey) -> List<u8> {
+  claim promises.is_one_line(result)
+  claim promises.answers_issue(result, key)
 
-  desk.key_to_save(try protocol.parse(datagram))
+  protocol.encode(desk.answer_waiter(key), key)
+}
+
+fn send_reply(socket: net.Socket, client: net.Peer, reply: [u8]) {
+  claim before Udp.reply(_, to, bytes) { to == client and bytes == reply }
+  claim Udp.reply.calls.size == 1
+
+  // A reply that can't be sent is like one that's lost on the way, and the client asks again.
+  _ = Udp.reply(socket, client, reply)
+}
+
+fn answer_waiter(socket: net.Socket, waiter: Waiter) {
+  claim before send_reply(_, to, bytes) {
+    to == waiter.sender and last reply_to_waiter(waiter.key) returned reply and bytes == reply
+  }
+
+  claim send_reply.calls.size == 1
+
+  send_reply(socket, waiter.sender, reply_to_waiter(waiter.key))
 }
 
 // A new key joins the queue, if there's room. Anything else is answered at once, and in this task,
 // since the runtime stops a pool's tasks when memory is short.
 fn handle_datagram(socket: net.Socket, datagram: Datagram) {
   claim before Queue.join(waiter) {
-    waiter.datagram == datagram and key_to_save(datagram.bytes) returned some(waiter.key)
+    waiter.sender == datagram.sender and action_for(datagram.bytes) returned :save(waiter.key)
   }
 
-  claim before send_reply(_, answered) {
-    answered == datagram
-      and (key_to_save(datagram.bytes) returned none or Queue.join returned false)
+  // The sender gets the reply to its own datagram.
+  claim before send_reply(_, to, bytes) {
+    to == datagram.sender and any action_for(asked) returned action {
+      asked == datagram.bytes and match action {
+        :ignore => false
+        :reply(reply) => bytes == reply
+        :save(key) =>
+          Queue.join returned false and last reply_to_waiter(key) returned reply and bytes == reply
+      }
+    }
   }
 
-  claim send_reply.calls.size == if Queue.join returned true { 0 } else { 1 }
+  // A request is answered once, unless it has joined the queue.
+  claim send_reply.calls.size
+    == if action_for(datagram.bytes) returned :ignore or Queue.join returned true { 0 } else { 1 }
 
-  if key_to_save(datagram.bytes) is some(key) and Queue.join(Waiter { key, datagram }) { return }
-  send_reply(socket, datagram)
+  match action_for(datagram.bytes) {
+    :ignore => {}
+    :reply(reply) => send_reply(socket, datagram.sender, reply)
+    :save(key) => {
+      waiter = Waiter { key, sender: datagram.sender }
+      if not Queue.join(waiter) { answer_waiter(socket, waiter) }
+    }
+  }
 }
 
 fn handle_batch(socket: net.Socket, batch: [Waiter]) {
   claim before saves.request(keys) { keys == batch.map(waiter => waiter.key) }
 
   // Each is answered once, after the save has ended.
-  claim before send_reply(_, answered) {
-    saves.request returned _ and batch.get(send_reply.calls.size)?.datagram == answered
+  claim before answer_waiter(_, waiter) {
+    saves.request returned _ and batch.get(answer_waiter.calls.size) == waiter
   }
 
-  claim send_reply.calls.size == batch.size
+  claim answer_waiter.calls.size == batch.size
 
   saves.request(batch.map(waiter => waiter.key))
-  for waiter in batch { send_reply(socket, waiter.datagram) }
+  for waiter in batch { answer_waiter(socket, waiter) }
 }
 
 fn handle_batches(socket: net.Socket) {

@@ -33,7 +33,7 @@ spec fn capital(byte: u8) -> Int {
 }
 
 // How a reply repeats a key or typed text.
-spec fn shown(subject: [u8]) -> [u8] {
+pub spec fn shown(subject: [u8]) -> [u8] {
   subject.map(byte => if byte is 0..=31 | 127 { '?' } else { byte })
 }
 

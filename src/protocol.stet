@@ -21,6 +21,10 @@ pub type Reply =
 // Returns none for a datagram that isn't a request. That gets no reply, since two servers that
 // answered each other's errors would never stop.
 pub fn parse(datagram: [u8]) -> Request? {
+  claim promises.subject_of(datagram, "ISSUE") == subject_for(result, :issue)
+  claim promises.subject_of(datagram, "RESOLVE") == subject_for(result, :resolve)
+  claim promises.subject_of(datagram, "SUGGEST") == subject_for(result, :suggest)
+
   line = datagram.strip_suffix("\r\n") else datagram.strip_suffix("\n") else datagram
   (word, subject) = line.cut(' ')
   verb: Verb = match word {
@@ -33,11 +37,14 @@ pub fn parse(datagram: [u8]) -> Request? {
   Request { verb, subject: subject else [] }
 }
 
+spec fn subject_for(parsed: Request?, verb: Verb) -> [u8]? {
+  if parsed is some(request) and request.verb == verb { request.subject[..] } else { none }
+}
+
 // A reply ends with its request's subject. Datagrams can come late or twice, and a client would
 // otherwise take one order's code for another's.
 pub fn encode(reply: Reply, subject: [u8]) -> List<u8> {
-  // A line break could otherwise pass for the start of another reply.
-  shown = subject.map(byte => if byte < ' ' or byte == 0x7f { '?' } else { byte })
+  shown = without_controls(subject)
   match reply {
     :code(code) => concat(["CODE ", code, " ", shown, "\n"])
     :resolved(:exact(code)) => concat(["EXACT ", code, " ", shown, "\n"])
@@ -49,6 +56,13 @@ pub fn encode(reply: Reply, subject: [u8]) -> List<u8> {
     :full => concat(["FULL ", shown, "\n"])
     :retry => concat(["RETRY ", shown, "\n"])
   }
+}
+
+// A line break could otherwise pass for the start of another reply.
+fn without_controls(subject: [u8]) -> List<u8> {
+  claim result == promises.shown(subject)
+
+  subject.map(byte => if byte < ' ' or byte == 0x7f { '?' } else { byte })
 }
 
 fn with_commas(found: [Code]) -> List<u8> {

@@ -8,8 +8,7 @@ const max_waiting = 500
 
 const changed = tasks.Notify.new()
 
-pub data Datagram { sender: net.Peer, bytes: List<u8> }
-pub data Waiter { key: RequestKey, datagram: Datagram }
+pub data Waiter { key: RequestKey, sender: net.Peer }
 
 pub type Batch = ready(List<Waiter>) | not_yet | closed
 
