@@ -22,8 +22,6 @@ import ./waiters { Queue, Waiter }
 
 // Nothing is sent but the replies that the claims below describe.
 claim never uses Udp.reply except [send_reply]
-claim never uses send_reply except [handle_datagram, answer_waiter]
-claim never uses answer_waiter except [handle_datagram, handle_batch]
 claim never uses Udp.send
 
 // **Saved first.** Replies come from the snapshot, which only ever has what's on disk.
@@ -33,6 +31,13 @@ claim never uses Snapshot.set except [saves.update_snapshot]
 claim never uses Queue.join except [handle_datagram]
 claim never uses saves.request except [handle_batch]
 claim never uses Database.change except [saves.serve_requests]
+
+// **Answered once.** A request has no other way to a reply, or out of the queue.
+claim never uses send_reply except [handle_datagram, answer_waiter]
+claim never uses answer_waiter except [handle_datagram, handle_batch]
+claim never uses handle_batch except [handle_batches]
+claim never uses Queue.take_batch except [handle_batches]
+claim never uses Queue.close except [receive_datagrams]
 
 // How long a shutdown waits for the requests that have begun, and for the store to close.
 const shutdown_timeout = 4s
@@ -170,8 +175,25 @@ fn handle_batch(socket: net.Socket, batch: [Waiter]) {
   for waiter in batch { answer_waiter(socket, waiter) }
 }
 
+// Nothing else cancels these tasks, not even a shutdown.
+fn has_another_task_failed() -> Bool { tasks.is_canceled() }
+
+spec fn batches_taken() -> Int {
+  Queue.take_batch.calls.count(call => call.result is :ready(_))
+}
+
 fn handle_batches(socket: net.Socket) {
-  while not tasks.is_canceled() {
+  // Each batch is handled once, before the next is taken.
+  claim before handle_batch(_, batch) {
+    last Queue.take_batch returned :ready(batch) and handle_batch.calls.size == batches_taken() - 1
+  }
+
+  claim handle_batch.calls.size == batches_taken()
+
+  // It goes on until the queue is closed and empty.
+  claim last Queue.take_batch returned :closed or has_another_task_failed returned true
+
+  while not has_another_task_failed() {
     match Queue.take_batch() {
       :ready(batch) => handle_batch(socket, batch)
       :not_yet => waiters.wait_for_change()
@@ -180,15 +202,21 @@ fn handle_batches(socket: net.Socket) {
   }
 }
 
+fn receive_datagrams(socket: net.Socket) {
+  // Nobody joins a closed queue, where they might never be taken.
+  claim before Queue.join(_) { Queue.close never called }
+  claim if succeeds { Queue.close called }
+
+  while next_datagram(socket) is some(datagram) { handle_datagram(socket, datagram) }
+  Queue.close()
+}
+
 fn handle_datagrams(socket: net.Socket) {
+  // The other core goes on saving until the last batch has been answered.
+  claim before Saver.close() { handle_batches returned _ }
+
   with Queue = waiters.Waiters() {
-    _ = tasks.all(
-      () => {
-        while next_datagram(socket) is some(datagram) { handle_datagram(socket, datagram) }
-        Queue.close()
-      },
-      () => handle_batches(socket),
-    )
+    _ = tasks.all(() => receive_datagrams(socket), () => handle_batches(socket))
   }
 
   Saver.close()
@@ -215,7 +243,7 @@ fn serve(address: net.Address) {
 // Ends the program once the store is closed, unless that's because the other core has failed.
 fn keep_store() {
   database.upkeep().run(saves.serve_requests)
-  if not tasks.is_canceled() { tasks.quit(0) }
+  if not has_another_task_failed() { tasks.quit(0) }
 }
 
 // Opening the store ignores the memory limit. Past this share of it, the runtime stops every task
