@@ -1,6 +1,17 @@
 // issuer --listen HOST:PORT --data FOLDER
 //
 // A UDP server that issues short codes for reading aloud. README.md describes the protocol.
+//
+// One core answers every request from a snapshot of the saved codes, and the other keeps the store.
+// A key that isn't in the snapshot goes this way:
+// 1. `handle_datagram` puts it in the queue (waiters.stet).
+// 2. `handle_batches`, in another task, takes all who are waiting.
+// 3. `handle_batch` sends their keys to the other core, and waits.
+// 4. There, `saves.serve_requests` saves them in one change, and updates the snapshot.
+// 5. `answer_waiter` looks the key up again. It gets `CODE`, unless it couldn't be saved.
+//
+// A proof can't follow a request from one task to another, so each step has claims of its own.
+// scenes/new_keys.tests tests what lies between them.
 must only panic explicitly
 
 import cli
