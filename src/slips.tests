@@ -45,13 +45,7 @@ test "the code that RESOLVE reads fits too, whichever byte is wrong" {
     for at in 0..code.size {
       for byte in 0..256 {
         typed = concat([code.bytes[..at], [u8(byte)], code.bytes[at + 1..]])
-        if typos.read(typed) is some(nine) and typos.nearest_code(nine) is some(resolved) {
-          expect fitting_codes(typed).has(resolved)
-        }
-
-        if typos.read_with_wrong_separator(typed) is some(resolved) {
-          expect fitting_codes(typed).has(resolved)
-        }
+        if typos.meant_by(typed) is some(meant) { expect fitting_codes(typed).has(meant.code) }
       }
     }
   }

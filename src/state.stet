@@ -6,7 +6,7 @@ import ./codes { Code }
 import ./promises { is_same_key }
 import ./rude { is_rude }
 import ./slips
-import ./typos { is_typed_with, is_typed_with_one_missing, is_typed_with_one_typo }
+import ./typos { is_typed_with, is_typed_with_one_missing, is_typed_with_one_typo, Meant }
 
 // The search for a free code only ends if there is one. A quota takes at most half of the codes,
 // and state.tests keeps seven in ten that aren't rude and have no twin at all. So whichever codes
@@ -297,19 +297,9 @@ pub fn State.resolve(self, typed: [u8]) -> Resolution {
     :unknown => true
   }
 
-  characters = typos.read(typed) else {
-    code = typos.read_with_wrong_separator(typed) else return :unknown
-    return if @is_issued(code) { :repaired(code) } else { :unknown }
-  }
-
-  // The two readings never apply to one text, so their order doesn't matter.
-  prove every code: Code { not typos.is_typed_with_wrong_separator(typed, code) } by {
-    typos.a_wrong_separator_makes_ten(typed, code)
-  }
-
-  code = typos.nearest_code(characters) else return :unknown
+  Meant { code, is_repaired } = typos.meant_by(typed) else return :unknown
   if not @is_issued(code) { return :unknown }
-  if code == characters { :exact(code) } else { :repaired(code) }
+  if is_repaired { :repaired(code) } else { :exact(code) }
 }
 
 // Finds the issued codes that somebody may have meant.

@@ -3,58 +3,98 @@ part proofs/typos
 
 import ./codes { alphabet, Characters, Code, distance, length, Position }
 
-// Returns the nine characters that were typed, in upper case, or none if there are more or fewer.
-pub fn read(typed: [u8]) -> Characters? {
-  claim (result is not none) == has_nine_characters(typed)
+pub data Meant { code: Code, is_repaired: Bool }
+
+// Returns the code that this text stands for, issued or not, if it has at most one typo.
+pub fn meant_by(typed: [u8]) -> Meant? {
   claim every code: Code {
-    if result is some(characters) { is_typed_with(typed, distance(code, characters), code) }
+    (result == Meant { code, is_repaired: false }) == is_typed_with(typed, 0, code)
+  }
+
+  claim every code: Code {
+    (result == Meant { code, is_repaired: true }) == is_typed_with_one_typo(typed, code)
+  }
+
+  claim every code: Code {
+    if is_typed_with(typed, 2, code) { result is none }
+  }
+
+  Reading { characters, has_wrong_separator } = try read(typed)
+
+  // A wrong separator uses up the one repair, since a second could reach another code.
+  code = try if has_wrong_separator { Code.of(characters) } else { nearest_code(characters) }
+  Meant { code, is_repaired: has_wrong_separator or code != characters }
+}
+
+// The nine characters that stand for a code's, in upper case.
+data Reading { characters: Characters, has_wrong_separator: Bool }
+
+// Returns none if there are more or fewer than nine.
+fn read(typed: [u8]) -> Reading? {
+  claim (result is some(reading) and not reading.has_wrong_separator) == has_nine_characters(typed)
+  claim every code: Code {
+    if result is some(reading) and not reading.has_wrong_separator {
+      is_typed_with(typed, distance(code, reading.characters), code)
+    }
   } by {
-    if result is some(characters) {
-      mistakes_are_differences(ungrouped(characters_in(typed)), characters, code)
+    if result is some(reading) and not reading.has_wrong_separator {
+      mistakes_are_differences(ungrouped(characters_in(typed)), reading.characters, code)
+    }
+  }
+
+  claim every code: Code {
+    (result == Reading { characters: code, has_wrong_separator: true })
+      == is_typed_with_wrong_separator(typed, code)
+  } by {
+    a_wrong_separator_makes_ten(typed, code)
+    if result is some(reading) and reading.has_wrong_separator {
+      the_groups_spell_the_code(characters_in(typed), reading.characters, code)
     }
   }
 
   var characters = one_byte_each(typed)
   spec all = characters_in(typed)
+  proof separators_stay_put(all)
 
   // Among just nine characters, or in a group of three, a space or a hyphen is a typo, and has to
   // keep its place.
-  if characters is [a, b, c, ' ' | '-', d, e, f, ' ' | '-', x, y, z] {
-    characters = [a, b, c, d, e, f, x, y, z]
-  } else if characters.size != length {
-    characters.retain(character => character is not ' ' | '-')
+  grouping = grouping_of(characters)
+  match grouping {
+    :ungrouped => {}
+    :threes | :threes_with_wrong_separator => {
+      _ = characters.remove(7)
+      _ = characters.remove(3)
+    }
+    :other => characters.retain(character => not is_space_or_hyphen(character))
   }
 
-  prove characters == ungrouped(all).map(point => as_byte(point)) by { separators_stay_put(all) }
+  has_wrong_separator = grouping is :threes_with_wrong_separator
+  prove has_wrong_separator or characters == ungrouped(all).map(point => as_byte(point))
+
   if characters.size != length { return none }
 
   var upper: Characters = [0; length]
   for position, character in characters { upper[position] = character.upper_ascii() }
 
-  upper
+  Reading { characters: upper, has_wrong_separator }
 }
 
-// Returns the code, if this is one in threes whose only typo is in place of a separator. That uses
-// up the one repair, since a second could reach another code.
-pub fn read_with_wrong_separator(typed: [u8]) -> Code? {
-  claim every code: Code {
-    (result == code) == is_typed_with_wrong_separator(typed, code)
+type Grouping = ungrouped | threes | threes_with_wrong_separator | other
+
+fn grouping_of(characters: [u8]) -> Grouping {
+  if characters.size == length { return :ungrouped }
+  if characters.size != length + 2 { return :other }
+  match (is_space_or_hyphen(characters[3]), is_space_or_hyphen(characters[7])) {
+    (true, true) => :threes
+    (false, false) => :other
+
+    // If there's a second one elsewhere, as in "9RK-5H-Y9MM", it was only put in the wrong place.
+    _ if characters.count(character => is_space_or_hyphen(character)) > 1 => :other
+    else => :threes_with_wrong_separator
   }
-
-  all = one_byte_each(typed)
-  if all.size != 11 or (all[3] is ' ' | '-') == (all[7] is ' ' | '-') { return none }
-
-  var upper: Characters = [0; length]
-  for position in 0..length { upper[position] = all[position + position / 3].upper_ascii() }
-
-  prove every code: Code {
-    every i in 0..length {
-      is_right(characters_in(typed)[i + i / 3], code[i]) == (upper[i] == code[i])
-    }
-  }
-
-  Code.of(upper)
 }
+
+fn is_space_or_hyphen(character: u8) -> Bool { character is ' ' | '-' }
 
 // A letter such as "é" takes several bytes, but is only one wrong character.
 fn one_byte_each(typed: [u8]) -> List<u8> {

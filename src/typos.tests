@@ -1,4 +1,4 @@
-fn meant_by(typed: [u8]) -> Code? { nearest_code(try read(typed)) }
+fn code_for(typed: [u8]) -> Code? { meant_by(typed)?.code }
 
 fn in_threes(characters: Characters, separator: Str) -> List<u8> {
   concat([characters[..3], separator, characters[3..6], separator, characters[6..]])
@@ -11,7 +11,7 @@ test "any byte in any position is repaired" {
     for byte in 0..256 {
       var typed = sample
       typed[position] = u8(byte)
-      expect meant_by(typed) == sample
+      expect code_for(typed) == sample
     }
   }
 }
@@ -22,20 +22,20 @@ test "any character in any code is repaired" (
   wrong: Char,
 ) {
   code = codes.from_number(number)
-  expect meant_by(concat([code[..position], "{wrong}", code[position + 1..]])) == code
+  expect code_for(concat([code[..position], "{wrong}", code[position + 1..]])) == code
 
   grouped = in_threes(code, "-")
   at = position + position / 3
-  expect meant_by(concat([grouped[..at], "{wrong}", grouped[at + 1..]])) == code
+  expect code_for(concat([grouped[..at], "{wrong}", grouped[at + 1..]])) == code
 }
 
 test "any byte in any position of a code in threes is repaired, even a separator" {
   for separator in ["-", " "] {
-    for position in 0..9 {
+    for at in 0..11 {
       for byte in 0..256 {
-        var typed = sample
-        typed[position] = u8(byte)
-        expect meant_by(in_threes(typed, separator)) == sample
+        var typed = in_threes(sample, separator)
+        typed[at] = u8(byte)
+        expect code_for(typed) == sample
       }
     }
   }
@@ -45,16 +45,23 @@ test "a swapped pair is no code at all" (number: codes.Number, first: Position, 
   code = codes.from_number(number)
   var typed = copy code
   typed.swap(first, second)
-  expect typed == code or meant_by(typed) is none
+  expect typed == code or code_for(typed) is none
 }
 
 test "case is ignored, and so are spaces and hyphens between the characters" {
   code = codes.from_number(codes.count - 1)
   for typed in ["yyyyyylrl", "YYY-YYY-LRL", " yyy yyy lrl ", "YYY-YéY-LRL", "YYY-YYLRL"] {
-    expect meant_by(typed) == code
+    expect code_for(typed) == code
   }
 
-  for typed in ["YYYY-YYL-RL", "Y Y Y Y Y Y L R L", "YYYYY-YLRO"] { expect meant_by(typed) == code }
+  for typed in ["YYYY-YYL-RL", "Y Y Y Y Y Y L R L", "YYYYY-YLRO"] { expect code_for(typed) == code }
+}
+
+test "a separator that's out of place isn't a typo, even if the other is where threes have one" {
+  code = codes.from_number(codes.count - 1)
+  for typed in ["YYY-YY-YLRL", "YY-YYYY-LRL", "YYY-YYYLRL "] {
+    expect meant_by(typed) == Meant { code, is_repaired: false }
+  }
 }
 
 test "a missing or an extra character isn't guessed at" {

@@ -16,6 +16,8 @@ proof fn ascii_is_a_character_a_byte(typed: [u8]) {
 proof fn separators_stay_put(all: [Int]) {
   claim all.map(point => as_byte(point)).filter(byte => byte is not ' ' | '-')
     == all.filter(point => not is_separator(point)).map(point => as_byte(point))
+  claim all.map(point => as_byte(point)).count(byte => byte is ' ' | '-')
+    == all.size - without_separators(all).size
 }
 
 proof fn mistakes_are_differences(points: [Int], characters: Characters, code: Code) {
@@ -24,6 +26,16 @@ proof fn mistakes_are_differences(points: [Int], characters: Characters, code: C
   claim range_list(0, 9).count(i => not is_right(points[i], code[i])) == distance(code, characters)
 
   prove every i in 0..length { is_right(points[i], code[i]) == (characters[i] == code[i]) }
+}
+
+proof fn the_groups_spell_the_code(all: [Int], characters: Characters, code: Code) {
+  require all.size == 11
+  require every i in 0..length { characters[i] == as_byte(all[i + i / 3]).upper_ascii() }
+  claim (characters == code) == every i in 0..9 { is_right(all[i + i / 3], code[i]) }
+
+  prove every i in 0..length {
+    is_right(all[i + i / 3], code[i]) == (characters[i] == code[i])
+  }
 }
 
 pub proof fn ungrouping_drops_only_separators(all: [Int]) {
