@@ -163,7 +163,7 @@ pub fn twins_of(code: Code) -> List<Code> {
 
       moved = move_gap(digits, left_out, gap)
       prove every other: Code {
-        fits(other, moved, gap) == agree_without(code, left_out, other, gap)
+        has_digits_except_at(other, moved, gap) == agree_without(code, left_out, other, gap)
       } by {
         digits_agree(code, left_out, moved, other, gap)
       }
@@ -194,9 +194,9 @@ fn move_gap(digits: Digits, left_out: Position, gap: Position) -> Digits {
 // Returns the code that has these digits everywhere but in the gap, if there is one.
 fn fill_gap(digits: Digits, gap: Position) -> Code? {
   require digits[gap] == 0
-  claim if result is some(code) { fits(code, digits, gap) }
+  claim if result is some(code) { has_digits_except_at(code, digits, gap) }
   claim every code: Code {
-    if fits(code, digits, gap) { result == code }
+    if has_digits_except_at(code, digits, gap) { result == code }
   }
 
   // A free character has to make up the first check, which is a plain sum.
@@ -204,11 +204,11 @@ fn fill_gap(digits: Digits, gap: Position) -> Code? {
   var filled = digits
   filled[gap] = if gap < 6 { (digits[6] - checks[0]).floor_mod(base) } else { checks[gap - 6] }
   prove every code: Code {
-    if fits(code, digits, gap) { digit_of(code[gap]) == filled[gap] }
+    if has_digits_except_at(code, digits, gap) { digit_of(code[gap]) == filled[gap] }
   }
 
   prove every code: Code {
-    if fits(code, digits, gap) {
+    if has_digits_except_at(code, digits, gap) {
       every i in 0..length { digit_of(code[i]) == filled[i] }
     }
   }

@@ -49,7 +49,7 @@ proof fn triangle_inequality(first: Characters, between: Characters, second: Cha
 
 // ## Why `twins_of` finds every twin
 
-spec fn fits(code: Code, digits: Digits, gap: Position) -> Bool {
+spec fn has_digits_except_at(code: Code, digits: Digits, gap: Position) -> Bool {
   every i in 0..length { i == gap or digit_of(code[i]) == digits[i] }
 }
 
@@ -73,5 +73,5 @@ proof fn digits_agree(code: Code, left_out: Position, moved: Digits, other: Code
     moved[skipping(gap, i)] == digit_of(without(code, left_out, i))
   }
 
-  claim fits(other, moved, gap) == agree_without(code, left_out, other, gap)
+  claim has_digits_except_at(other, moved, gap) == agree_without(code, left_out, other, gap)
 }
