@@ -1,7 +1,8 @@
 // Answers requests from the snapshot of the saved codes, and so without waiting.
+import ./keys { RequestKey }
 import ./protocol { Reply, Request }
 import ./saves { Snapshot }
-import ./state { max_codes, Quota, RequestKey }
+import ./state { max_codes, Quota }
 
 pub type Answer = now(Reply) | after_saving(RequestKey)
 

@@ -25,10 +25,11 @@ import tasks
 import server/mailbox
 import server/saved_state { Database }
 import ./desk
+import ./keys { RequestKey }
 import ./promises { subject_of }
 import ./protocol
 import ./saves { Saver, Snapshot }
-import ./state { database, RequestKey, State }
+import ./state { database, State }
 import ./waiters { Queue, Waiter }
 
 // Nothing is sent but the replies that the claims below describe.

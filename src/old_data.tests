@@ -4,7 +4,7 @@ import server/rules
 import server/saved_state
 import server/store
 import ./codes { as_code, Code }
-import ./state { RequestKey }
+import ./keys { RequestKey }
 
 // The same table as in state.stet, without today's rules about what may be added to it.
 type EarlierState { issued: store.Table<RequestKey, Code> = store.Table() }

@@ -2,9 +2,10 @@
 // every reply. The words and limits are README.md's, and are written out again so that a slip in
 // the code can't change them. The rules' numbers are those in NOTES.md.
 import ./codes { Code }
+import ./keys { RequestKey }
 import ./saves { Snapshot }
 import ./slips
-import ./state { RequestKey, State }
+import ./state { State }
 import ./typos { is_typed_with, is_typed_with_one_missing, is_typed_with_one_typo }
 
 // Returns the rest of the line, if the datagram begins with this word.
@@ -21,15 +22,6 @@ pub spec fn is_one_line(reply: [u8]) -> Bool {
 
 spec fn is_key(key: [u8]) -> Bool {
   1 <= key.size <= 255 and is_utf8(key) and every byte in key { byte >= 0x20 and byte != 0x7f }
-}
-
-// Rule 4. Two spellings of one key differ only in the case of their ASCII letters, if at all.
-pub spec fn is_same_key(first: [u8], second: [u8]) -> Bool {
-  first.size == second.size and every i in 0..first.size { capital(first[i]) == capital(second[i]) }
-}
-
-spec fn capital(byte: u8) -> Int {
-  if byte is 'a'..='z' { byte - 32 } else { byte }
 }
 
 // How a reply repeats a key or typed text.

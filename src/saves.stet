@@ -4,7 +4,8 @@ import tasks
 import server/mailbox
 import server/rules
 import server/saved_state { Database }
-import ./state { database, max_codes, Quota, RequestKey, State }
+import ./keys { RequestKey }
+import ./state { database, max_codes, Quota, State }
 
 const log_interval = 10s
 

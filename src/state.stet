@@ -3,7 +3,7 @@ import clock { random_id }
 import server/saved_state
 import server/store
 import ./codes { Code }
-import ./promises { is_same_key }
+import ./keys { is_same_key, RequestKey }
 import ./rude { is_rude }
 import ./slips
 import ./typos { is_typed_with, is_typed_with_one_missing, is_typed_with_one_typo, Meant }
@@ -14,13 +14,6 @@ import ./typos { is_typed_with, is_typed_with_one_missing, is_typed_with_one_typ
 pub type Quota = Int where 0 <= it <= codes.count / 2
 
 pub const max_codes: Quota = 10_000_000
-
-const max_key_size = 255
-
-// What an application calls its request. Those that differ only in the case of their ASCII letters
-// are spellings of one key, which is saved as it was first spelled.
-pub type RequestKey = Text
-  where 1 <= it.size <= max_key_size and it.bytes.all(byte => byte >= ' ' and byte != 0x7f)
 
 data Indexes {
   code: store.Index<codes.Characters>,

@@ -1,7 +1,7 @@
 // The queue of requests whose keys are waiting for the disk.
 import net
 import tasks
-import ./state { RequestKey }
+import ./keys { RequestKey }
 
 // Any more are told to retry, so that a stalled disk can't fill memory.
 const max_waiting = 500
