@@ -1,5 +1,6 @@
 // Answers requests from the snapshot of the saved codes, and so without waiting.
 import ./keys { RequestKey }
+import ./lookups
 import ./protocol { Reply, Request }
 import ./saves { Snapshot }
 import ./state { max_codes, Quota }
@@ -12,8 +13,8 @@ pub fn answer(request: Request) -> Answer {
       key = key_in(request) else return :now(:bad_key)
       :now(look_up(key) else return :after_saving(key))
     }
-    :resolve => :now(:resolved(Snapshot.get().resolve(request.subject)))
-    :suggest => :now(:suggested(Snapshot.get().suggest(request.subject)))
+    :resolve => :now(:resolved(lookups.resolve(Snapshot.get(), request.subject)))
+    :suggest => :now(:suggested(lookups.suggest(Snapshot.get(), request.subject)))
   }
 }
 

@@ -1,7 +1,7 @@
 // The requests and replies, each of which is one datagram. README.md lists them.
 import ./codes { Code }
+import ./lookups { Resolution }
 import ./promises
-import ./state { Resolution }
 
 pub const max_request_size = 1_024
 

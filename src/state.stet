@@ -5,8 +5,6 @@ import server/store
 import ./codes { Code }
 import ./keys { is_same_key, RequestKey }
 import ./rude { is_rude }
-import ./slips
-import ./typos { is_typed_with, is_typed_with_one_missing, is_typed_with_one_typo, Meant }
 
 // The search for a free code only ends if there is one. A quota takes at most half of the codes,
 // and state.tests keeps seven in ten that aren't rude and have no twin at all. So whichever codes
@@ -180,7 +178,7 @@ pub spec fn State.has_twin_of(self, code: Code) -> Bool {
   any other: Code { @has_issued(other) and codes.are_twins(code, other) }
 }
 
-fn State.is_issued(self, code: Code) -> Bool {
+pub fn State.is_issued(self, code: Code) -> Bool {
   claim result == @has_issued(code)
 
   @issued.find(it => it.code, code) is not none
@@ -251,91 +249,5 @@ pub fn State.issue_all(edit self, keys: [RequestKey], quota: Quota) {
     invariant every earlier in keys[..done] { @has_key(earlier) }
 
     _ = @issue(key, quota) catch Full(_) { return }
-  }
-}
-
-pub type Resolution = exact(Code) | repaired(Code) | unknown
-
-// Finds the issued code that somebody meant.
-pub fn State.resolve(self, typed: [u8]) -> Resolution {
-  // **Repair.** An issued code with at most one wrong character resolves to its original.
-  claim every key: RequestKey {
-    if @issued.row(key) is some(code) {
-      (if is_typed_with(typed, 0, code) { result == :exact(code) })
-        and (if is_typed_with_one_typo(typed, code) { result == :repaired(code) })
-    }
-  }
-
-  // **Nobody else's order.** With two wrong characters, it admits that it can't tell.
-  claim every meant: Code {
-    if is_typed_with(typed, 2, meant) { result is :unknown }
-  }
-
-  // With a character left out, a code that has no issued twin reaches no other.
-  claim every meant: Code {
-    if is_typed_with_one_missing(typed, meant) and not @has_twin_of(meant) {
-      result is :unknown or result == :repaired(meant)
-    }
-  } by {
-    if result is :exact(code) | :repaired(code) {
-      typos.only_a_twin_is_near(typed, meant, code)
-      typos.a_wrong_separator_makes_ten(typed, code)
-    }
-  }
-
-  // Whatever was typed, an answer is a code that was issued, with at most one character repaired.
-  claim match result {
-    :exact(code) => @has_issued(code) and is_typed_with(typed, 0, code)
-    :repaired(code) => @has_issued(code) and is_typed_with_one_typo(typed, code)
-    :unknown => true
-  }
-
-  Meant { code, is_repaired } = typos.meant_by(typed) else return :unknown
-  if not @is_issued(code) { return :unknown }
-  if is_repaired { :repaired(code) } else { :exact(code) }
-}
-
-// Finds the issued codes that somebody may have meant.
-pub fn State.suggest(self, typed: [u8]) -> List<Code> {
-  claim every code: Code {
-    result.has(code) == (@has_issued(code) and slips.fits(typed, code))
-  }
-
-  claim slips.is_in_ascii_order(result)
-
-  // **Nobody else's order.** With one slip, only a twin can come with the code that was meant.
-  claim every meant: Code {
-    if @has_issued(meant) and slips.fits(typed, meant) and not @has_twin_of(meant) {
-      result == [meant]
-    }
-  } by {
-    prove every other in result { other == meant } by {
-      slips.only_twins_fit_together(typed, meant, other)
-    }
-
-    prove result.has(meant)
-    if result.size > 1 { prove result[0] == meant and result[1] == meant }
-  }
-
-  slips.fitting_codes(typed).filter(code => @is_issued(code))
-}
-
-pub proof fn what_resolves_is_suggested(state: State, typed: [u8]) {
-  // **The two agree.** Whenever RESOLVE gives a code for a text, SUGGEST lists that code.
-  claim if state.resolve(typed) is :exact(code) | :repaired(code) { state.suggest(typed).has(code) }
-
-  if state.resolve(typed) is :exact(code) | :repaired(code) { slips.a_typo_is_a_slip(typed, code) }
-}
-
-pub proof fn one_slip_reaches_no_other(state: State, typed: [u8], meant: Code) {
-  require slips.fits(typed, meant), not state.has_twin_of(meant)
-
-  // **Nobody else's order.** An extra character can look like a wrong separator, but neither that
-  // nor any other single slip resolves to another code.
-  claim if state.resolve(typed) is :exact(code) | :repaired(code) { code == meant }
-
-  if state.resolve(typed) is :exact(code) | :repaired(code) {
-    slips.a_typo_is_a_slip(typed, code)
-    slips.only_twins_fit_together(typed, meant, code)
   }
 }

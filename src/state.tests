@@ -2,6 +2,7 @@ import error
 import server/rules
 import server/scenarios
 import ./draws { draw_next, number_of }
+import ./lookups
 
 test "a key keeps its code, and another key gets another" {
   var state = State {}
@@ -55,23 +56,7 @@ test "a code with a character left out doesn't reach an order that came later" {
   expect state.issue("order-1") == meant
   draw_next(twin)
   _ = state.issue("order-2")
-  expect state.resolve(typed) == :unknown
-}
-
-test "any character in any of the eleven places of a code in threes resolves to it" (
-  number: codes.Number,
-  wrong: Char,
-) {
-  code = codes.from_number(number)
-  state = holding(code)
-  for (first, second) in [("-", "-"), (" ", " "), ("-", " "), (" ", "-")] {
-    grouped = concat([code[..3], first, code[3..6], second, code[6..]])
-    for at in 0..11 {
-      typed = concat([grouped[..at], "{wrong}", grouped[at + 1..]])
-      is_right = if at is 3 | 7 { wrong is ' ' | '-' } else { typed.upper_ascii() == grouped }
-      expect state.resolve(typed) == if is_right { :exact(code) } else { :repaired(code) }
-    }
-  }
+  expect lookups.resolve(state, typed) == :unknown
 }
 
 test "a twin of an issued code is drawn again, whichever of the two came first" {
@@ -143,7 +128,7 @@ fn breaks_a_rule(before: State, after: State) -> Bool {
   tx.broken_rule is not none
 }
 
-fn holding(code: Code) -> State {
+pub fn holding(code: Code) -> State {
   var state = State {}
   state.issued.put("a", code)
   state
