@@ -1,11 +1,10 @@
 // Delays the built server's syncs across its first minute, when the store rewrites its files. That
 // takes a minute and a half, so the gate leaves it out. README.md says how to run it.
-import exec
 import net
-import settings
 import tasks
-import /test/client { ask, check_lookups, code_in, start_server }
-import /test/strace { check_shutdown, delay_calls, start_with_one_key, Started }
+import /test/helpers/client { ask, check_lookups, code_in }
+import /test/helpers/server { given_port, kill, stop_server }
+import /test/helpers/strace { delay_calls, start_with_one_key, Started, stop_and_restart }
 
 fn sleep_until(time: MonotonicTime) { _ = tasks.sleep(time - Clock.monotonic()) }
 
@@ -29,7 +28,8 @@ fn look_up_during_one_long_sync(port: net.Port) {
   )
 
   _ = code_in(ask(port, "ISSUE b", 10s) else panic("b got no reply after its sync"))
-  _ = exec.stop(tracer, :kill, 10s)
+  kill(tracer)
+  stop_server(server)
 }
 
 fn stop_during_one_long_sync(port: net.Port) {
@@ -39,13 +39,7 @@ fn stop_during_one_long_sync(port: net.Port) {
   sleep_until(start + 50s)
   _ = ask(port, "ISSUE b", 1s)
   sleep_until(start + 65s)
-  check_shutdown(server)
-
-  _ = exec.stop(tracer, :kill, 10s)
-  _ = exec.wait_for_end(server)
-  restarted = start_server(port)
-  check_lookups(port, "a", code)
-  _ = exec.stop(restarted, :term, 10s)
+  stop_and_restart(server, tracer, port, code)
 }
 
 fn look_up_while_every_sync_is_slow(port: net.Port) {
@@ -59,11 +53,12 @@ fn look_up_while_every_sync_is_slow(port: net.Port) {
     check_lookups(port, "a", code)
   }
 
-  _ = exec.stop(tracer, :kill, 10s)
+  kill(tracer)
+  stop_server(server)
 }
 
 fn main() {
-  port = settings.port("PORT") else panic("PORT isn't set")
+  port = given_port()
   _ = tasks.all(
     () => look_up_during_one_long_sync(port),
     () => stop_during_one_long_sync(net.Port(port + 1)),

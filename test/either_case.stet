@@ -1,8 +1,7 @@
 // Asks the built server for each of many keys in three spellings at once, and again after a kill.
-import exec
 import net
-import settings
-import ./client { ask_all, code_in, start_server }
+import ./helpers/client { ask_all, code_in }
+import ./helpers/server { given_port, kill, start_server, stop_server }
 
 const orders = 5_000
 
@@ -26,14 +25,14 @@ fn issue_spelled(port: net.Port, words: [Str]) -> List<Text> {
 }
 
 fn main() {
-  port = settings.port("PORT") else panic("PORT isn't set")
+  port = given_port()
   first_run = start_server(port)
   codes = issue_spelled(port, ["order", "ORDER", "Order"])
   if Set.of(codes).size != orders { panic("two orders share a code") }
 
-  _ = exec.stop(first_run, :kill, 10s)
+  kill(first_run)
   second_run = start_server(port)
   if issue_spelled(port, ["oRdEr", "order"]) != codes { panic("a key's code changed after a kill") }
 
-  _ = exec.stop(second_run, :term, 10s)
+  stop_server(second_run)
 }

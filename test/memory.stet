@@ -1,8 +1,8 @@
 // Has the built server fill its memory limit, and restarts it at every limit up to that one.
-import exec
 import net
-import settings
-import ./client { ask_all, check_lookups, code_in, restarts_with_memory, start_with_memory }
+import ./helpers/client { ask_all, check_lookups, code_in }
+import ./helpers/memory_limit { restarts_with_memory, start_with_memory }
+import ./helpers/server { given_port, kill }
 
 // In megabytes. The runtime takes nothing lower.
 const lowest_limit = 16
@@ -23,7 +23,7 @@ fn fill_and_restart(port: net.Port, limit: Int) {
   code = code_in(ask_all(port, ["ISSUE Order-7"])[0])
   fill(port)
   check_lookups(port, "Order-7", code)
-  _ = exec.stop(first_run, :kill, 10s)
+  kill(first_run)
 
   // The data takes more than half of the limit that it filled. With more, it may answer or refuse.
   for lower in lowest_limit..limit by 2 {
@@ -35,7 +35,7 @@ fn fill_and_restart(port: net.Port, limit: Int) {
 }
 
 fn main() {
-  port = settings.port("PORT") else panic("PORT isn't set")
+  port = given_port()
   fill_and_restart(port, 64)
   fill_and_restart(net.Port(port + 1), lowest_limit)
 }

@@ -1,8 +1,7 @@
 // Checks the built server on real sockets and a real disk, with thousands of codes.
-import exec
 import net
-import settings
-import ./client { ask_all, code_in, start_server }
+import ./helpers/client { ask_all, code_in }
+import ./helpers/server { given_port, kill, start_server, stop_server }
 
 const orders = 5_000
 
@@ -27,7 +26,7 @@ fn check_repairs(port: net.Port, codes: [Text]) {
 }
 
 fn main() {
-  port = settings.port("PORT") else panic("PORT isn't set")
+  port = given_port()
   first_run = start_server(port)
 
   // Each key is as long as a key can be.
@@ -36,7 +35,7 @@ fn main() {
   codes = replies.map(reply => code_in(reply))
   check_apart(codes)
 
-  _ = exec.stop(first_run, :kill, 10s)
+  kill(first_run)
   second_run = start_server(port)
   check_repairs(port, codes)
   if ask_all(port, requests) != replies { panic("a key's code changed after a kill") }
@@ -46,5 +45,5 @@ fn main() {
     panic("the longest request got the wrong reply")
   }
 
-  if exec.stop(second_run, :term, 10s) is not :exited(0) { panic("the server didn't stop cleanly") }
+  stop_server(second_run)
 }

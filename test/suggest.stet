@@ -1,8 +1,7 @@
 // Has the built server issue 200,000 codes and restart, and asks it about slips in a thousand.
-import exec
 import random
-import settings
-import ./client { ask_all, issue_all, start_server }
+import ./helpers/client { ask_all, issue_all }
+import ./helpers/server { given_port, start_server, stop_server }
 
 const orders = 200_000
 const sample = 1_000
@@ -37,10 +36,10 @@ fn slips_of(code: Str, edit rng: random.Rng) -> List<Text> {
 }
 
 fn main() {
-  port = settings.port("PORT") else panic("PORT isn't set")
+  port = given_port()
   first_run = start_server(port)
   codes = issue_all(port, 0, orders)
-  if exec.stop(first_run, :term, 10s) is not :exited(0) { panic("the server didn't stop cleanly") }
+  stop_server(first_run)
 
   second_run = start_server(port)
   var rng = random.new(1)
@@ -56,5 +55,5 @@ fn main() {
     panic("the longest request got the wrong reply")
   }
 
-  _ = exec.stop(second_run, :term, 10s)
+  stop_server(second_run)
 }

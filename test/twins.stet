@@ -1,21 +1,21 @@
 // Has the built server issue 200,000 codes, many at once and with a restart halfway. Left to
 // chance, about 120 pairs of them would be twins, and each of the words below would be in a dozen.
-import exec
-import settings
-import ./client { check_no_twins, issue_all, start_server }
+import ./helpers/client { issue_all }
+import ./helpers/server { given_port, kill, start_server, stop_server }
+import ./helpers/twins { check_no_twins }
 
 const orders = 200_000
 const rude_spellings = "KYK3 H338 H7LR WHR3 5HY7 F4K MLF MYLF"
 
 fn main() {
-  port = settings.port("PORT") else panic("PORT isn't set")
+  port = given_port()
   first_run = start_server(port)
   earlier = issue_all(port, 0, orders / 2)
 
-  _ = exec.stop(first_run, :kill, 10s)
+  kill(first_run)
   second_run = start_server(port)
   later = issue_all(port, orders / 2, orders)
-  _ = exec.stop(second_run, :term, 10s)
+  stop_server(second_run)
 
   codes = earlier + later
   check_no_twins(codes)

@@ -5,7 +5,8 @@ import io
 import net
 import settings
 import tasks
-import ./client { ask_all, code_in, data_folder, start_server }
+import ./client { ask_all, check_lookups, code_in }
+import ./server { data_folder, kill, start_server, stop_server }
 
 // A server whose data has the key "a", with this code.
 pub data Started { server: exec.Child, code: Text }
@@ -13,7 +14,7 @@ pub data Started { server: exec.Child, code: Text }
 pub fn start_with_one_key(port: net.Port) -> Started {
   first_run = start_server(port)
   code = code_in(ask_all(port, ["ISSUE a"])[0])
-  if exec.stop(first_run, :term, 10s) is not :exited(0) { panic("the server didn't stop cleanly") }
+  stop_server(first_run)
   Started { server: start_server(port), code }
 }
 
@@ -43,7 +44,7 @@ fn skip(reason: Str) -> never {
 
 // Checks that the server ends within six seconds of SIGTERM. It can't be waited for while strace
 // holds one of its threads, so this looks for its zombie.
-pub fn check_shutdown(server: exec.Child) {
+fn check_shutdown(server: exec.Child) {
   status: Path = "/proc/{Exec.pid(server)}/status"
   _ = Exec.signal(server, :term, group: false)
   deadline = Clock.monotonic() + 6s
@@ -51,4 +52,15 @@ pub fn check_shutdown(server: exec.Child) {
     if Clock.monotonic() > deadline { panic("the server still ran six seconds after SIGTERM") }
     _ = tasks.sleep(50ms)
   }
+}
+
+// Checks that the server stops while its disk is stalled, and then restarts with the code of "a".
+pub fn stop_and_restart(server: exec.Child, tracer: exec.Child, port: net.Port, code: Str) {
+  check_shutdown(server)
+  kill(tracer)
+  if exec.wait_for_end(server) is not :exited(0) { panic("the server didn't exit with 0") }
+
+  restarted = start_server(port)
+  check_lookups(port, "a", code)
+  stop_server(restarted)
 }
