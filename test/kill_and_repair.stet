@@ -1,4 +1,5 @@
-// Checks the built server on real sockets and a real disk, with thousands of codes.
+// Has the built server issue thousands of codes, and checks that they're far apart. After a kill,
+// it has to repair each one, and give each key its code again.
 import net
 import ./helpers/client { ask_all, code_in }
 import ./helpers/server { given_port, kill, start_server, stop_server }
