@@ -34,10 +34,6 @@
 - The rude list has English words only, and also a few numbers, such as 69 and 88.
 - Letters that look like digits aren't read as those digits. An S for a 5 is one wrong character,
   and to SUGGEST it's a blank, which may stand for any character.
-- To RESOLVE, a space or a hyphen in a character's place is one wrong character, if the code is
-  ungrouped or in three groups of three. In any other grouping, it's a missing character.
 - At most 500 requests wait for the disk at once, even if they're all for one key. While that many
   do, any other request for a new code gets `RETRY`.
 - Failed saves are logged at most once in ten seconds.
-- SIGTERM gives the requests in progress four seconds to finish. Then the server exits with code 0,
-  whatever the disk is doing.

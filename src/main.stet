@@ -270,8 +270,7 @@ fn check_memory() {
   }
 }
 
-// The exit code is 2 for a bad option, 3 if the data is in use, 4 if it's damaged, and 1 for any
-// other failure.
+// README.md lists the exit codes.
 pub fn main() {
   system.private_file_modes()  // so that this machine's other users can't read the codes
   options = cli.read<Options>("issuer")
