@@ -197,6 +197,7 @@ proof fn a_wrong_separator_is_extra_or_skipped(all: [Int], text: [u8], code: Cod
   } else if counts(all[7]) {
     prove is_extra_at(text, code, 6)
   } else {
+    // Neither counts, so the text is the code itself.
     prove text == code[..]
   }
 }
